@@ -1,0 +1,46 @@
+// A long pipe with a measuring cup at its inlet. The pipe is always full, so each portion that the
+// cup tips in pushes the oldest one out of the far end.
+import ./water { Portion, Temperature, Water, blend, drops_per_portion }
+
+pub type Pipe {
+  // The first is at the shower head, and the last has just left the valves.
+  pub readonly portions: List<Portion>,
+  // Water that doesn't make a whole portion yet.
+  pub readonly cup: Water,
+}
+  claim @portions.size > 0
+  claim @cup.drops < drops_per_portion
+
+// A pipe that has been standing since before the shift.
+pub fn Pipe.new(length: Size, temperature: Temperature) -> Pipe {
+  require length > 0
+
+  Pipe {
+    portions: List.filled(length, Portion { temperature, sent_at: 0 }),
+    cup: Water { drops: 0, temperature },
+  }
+}
+
+// Pours water into the inlet, and returns the portions that leave the far end, oldest first.
+pub fn Pipe.pour(edit self, inflow: Water, now: Size) -> List<Portion> {
+  spec length = (old @portions).size
+  spec entering = Portion { temperature: blend(old @cup, inflow).temperature, sent_at: now }
+
+  // **In order.** What left, followed by what's still inside, is what was inside, followed by what
+  // entered.
+  claim @portions.size == length
+  claim (result + @portions)[..length] == old @portions
+  claim every portion in (result + @portions)[length..] { portion == entering }
+
+  // **Whole portions.** Every drop either pushed a portion out or is waiting in the cup.
+  claim result.size * drops_per_portion + @cup.drops == old @cup.drops + inflow.drops
+
+  mixed = blend(@cup, inflow)
+  count = mixed.drops / drops_per_portion
+  @cup = Water { ..mixed, drops: mixed.drops % drops_per_portion }
+  @portions.grow_by(count, Portion { temperature: mixed.temperature, sent_at: now })
+
+  leaving = copy @portions[..count]
+  @portions.remove_range(0, count)
+  leaving
+}

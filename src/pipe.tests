@@ -1,0 +1,31 @@
+fn hot(drops: water.Drops) -> Water { Water { drops, temperature: 60_00 } }
+
+fn temperatures(portions: [Portion]) -> List<Temperature> {
+  portions.map(portion => portion.temperature)
+}
+
+test "hot water arrives only after all the standing water has left" {
+  var pipe = Pipe.new(3, 20_00)
+  for now in 1..=3 { expect temperatures(pipe.pour(hot(1000), now)) == [20_00] }
+  expect pipe.pour(hot(1000), 4) == [Portion { temperature: 60_00, sent_at: 1 }]
+}
+
+test "less than a portion waits in the cup, and mixes with what follows" {
+  var pipe = Pipe.new(1, 20_00)
+  expect pipe.pour(hot(500), 1).is_empty()
+  expect pipe.pour(Water { drops: 500, temperature: 10_00 }, 2).size == 1
+  expect pipe.portions == [Portion { temperature: 35_00, sent_at: 2 }]
+}
+
+test "a gush that's longer than the pipe still leaves in order" {
+  var pipe = Pipe.new(2, 20_00)
+  expect temperatures(pipe.pour(hot(3999), 1)) == [20_00, 20_00, 60_00]
+  expect pipe.cup.drops == 999
+}
+
+test "whatever is poured, it leaves oldest first and no drop is lost" (pours: List<u16>) {
+  var pipe = Pipe.new(5, 20_00), left = List<Portion>()
+  for now, drops in pours { left.append(pipe.pour(hot(drops), now + 1)) }
+  expect (left + pipe.portions).map(portion => portion.sent_at).is_sorted()
+  expect left.size * drops_per_portion + pipe.cup.drops == pours.sum(drops => Int(drops))
+}
