@@ -1,0 +1,129 @@
+// Someone under a shower. A bather can't see the pipe or the valves, and knows only the portions
+// that land on them.
+import ./water { Portion, Temperature, ticks_per_second }
+
+// How far from their ideal the water can be before a guest complains, in hundredths of a degree.
+pub type Tolerance = Int where 0 <= it <= 10_00
+
+pub data Guest {
+  name: Text,
+  ideal: Temperature,
+  tolerance: Tolerance,
+  // How many ticks they mean to stay.
+  stay: Size,
+}
+
+// `mood` is what each tick of it does to the bather's patience.
+pub table Reaction | mood: Int | is_yelp: Bool {
+  dry              | -2        | false
+  trickle          | -1        | false
+  freezing         | -2        | true
+  chilly           | -1        | false
+  content          | 2         | false
+  too_warm         | -1        | false
+  scalded          | -2        | true
+}
+
+// A complaint becomes a yelp this far beyond the guest's tolerance.
+const yelp_margin = 3_00
+
+// A new bather holds a hand under the water at first, since what's in the pipe was mixed for
+// someone else. They say what they think of it, but nothing counts yet.
+pub const testing_ticks = 8 * ticks_per_second
+
+pub const max_patience = 360
+
+// After this long with no portion, the last one has run off.
+const ticks_to_dry = 15
+
+// Each portion wets the bather, and each tick some runs off, so it takes three portions a second
+// to keep them wet. They complain of a trickle only once it has lasted a while.
+const max_wetness = 50
+const wetness_per_portion = 10
+const runoff_per_tick = 3
+const trickle_wetness = 20
+
+pub type Bather {
+  pub readonly guest: Guest,
+  // The last portion that reached them, unless it has run off.
+  pub readonly felt: Portion? = none,
+  ticks_since_water: Size = 0,
+  wetness: Size = max_wetness,
+  pub readonly ticks_here: Size = 0,
+  pub readonly patience: Size = max_patience,
+  pub readonly content_ticks: Size = 0,
+  pub readonly yelps: Size = 0,
+}
+
+pub fn Bather.new(take guest: Guest) -> Bather {
+  claim result.felt is none
+
+  Bather { guest }
+}
+
+pub fn Bather.is_testing(self) -> Bool { @ticks_here <= testing_ticks }
+
+pub fn Bather.has_stormed_out(self) -> Bool { @patience == 0 }
+
+pub fn Bather.is_done(self) -> Bool { @has_stormed_out() or @ticks_here >= @guest.stay }
+
+// In cents: one for each tick of comfort, and nothing from a bather who storms out.
+pub fn Bather.tip(self) -> Size {
+  if @has_stormed_out() { 0 } else { @content_ticks }
+}
+
+// The tip for a shower that was just right from start to finish.
+pub fn Guest.best_tip(self) -> Size { max(@stay - testing_ticks, 0) }
+
+pub fn Bather.reaction(self) -> Reaction {
+  // Without water there's no opinion of its temperature, and no opinion is the wrong way round.
+  claim (result is :dry) == (@felt is none)
+  claim if @felt is some(portion) {
+    if result is :freezing | :chilly { portion.temperature < @guest.ideal }
+  }
+
+  claim if @felt is some(portion) {
+    if result is :scalded | :too_warm { portion.temperature > @guest.ideal }
+  }
+
+  portion = @felt else return :dry
+  excess = portion.temperature - @guest.ideal
+  if excess.abs() > @guest.tolerance + yelp_margin {
+    if excess > 0 { :scalded } else { :freezing }
+  } else if @wetness < trickle_wetness {
+    :trickle
+  } else if excess.abs() > @guest.tolerance {
+    if excess > 0 { :too_warm } else { :chilly }
+  } else {
+    :content
+  }
+}
+
+// Passes one tick, in which these portions land on the bather.
+pub fn Bather.bathe(edit self, landed: [Portion]) {
+  // **Only what has reached them.**
+  claim if landed.is_empty() { @felt == old @felt or @felt is none } else { @felt == landed.last() }
+
+  claim @ticks_here == old @ticks_here + 1 and @guest == old @guest
+
+  counted_before = if @is_testing() { none } else { some(@reaction()) }
+  @feel(landed)
+  @ticks_here += 1
+  if @is_testing() { return }
+
+  reaction = @reaction()
+  @patience = (@patience + reaction.mood).clamp(0, max_patience)
+  if reaction is :content { @content_ticks += 1 }
+  if reaction.is_yelp and counted_before != reaction { @yelps += 1 }
+}
+
+fn Bather.feel(edit self, landed: [Portion]) {
+  @wetness = (@wetness + landed.size * wetness_per_portion - runoff_per_tick).clamp(0, max_wetness)
+  if landed.last() is some(portion) {
+    @felt = portion
+    @ticks_since_water = 0
+  } else {
+    @ticks_since_water += 1
+    if @ticks_since_water >= ticks_to_dry { @felt = none }
+  }
+}

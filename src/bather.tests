@@ -1,0 +1,89 @@
+fn newcomer() -> Bather {
+  Bather.new(Guest { name: "Mabel", ideal: 38_00, tolerance: 1_50, stay: 600 })
+}
+
+// Lands one portion in every `gap` ticks.
+fn Bather.soak(edit self, temperature: Temperature, ticks: Size, gap: Size = 1) {
+  for tick in 0..ticks {
+    if tick % gap == 0 { @bathe([Portion { temperature, sent_at: 0 }]) } else { @bathe([]) }
+  }
+}
+
+fn stepped_in() -> Bather {
+  var bather = newcomer()
+  bather.soak(38_00, testing_ticks)
+  bather
+}
+
+fn reaction_to(temperature: Temperature, gap: Size = 1) -> Reaction {
+  var bather = newcomer()
+  bather.soak(temperature, 200, gap)
+  bather.reaction()
+}
+
+test "the further the water is from their ideal, the louder the complaint" {
+  expect reaction_to(33_49) == :freezing
+  expect reaction_to(each(33_50, 36_49)) == :chilly
+  expect reaction_to(each(36_50, 38_00, 39_50)) == :content
+  expect reaction_to(each(39_51, 42_50)) == :too_warm
+  expect reaction_to(42_51) == :scalded
+}
+
+test "under three portions a second is a trickle, which can still scald" {
+  expect reaction_to(38_00, gap: 3) == :content
+  expect reaction_to(38_00, gap: 4) == :trickle
+  expect reaction_to(60_00, gap: 4) == :scalded
+}
+
+test "a bather is dry before the first portion, and soon after the last" {
+  var bather = newcomer()
+  expect bather.reaction() == :dry
+
+  bather.soak(60_00, 1)
+  for _ in 1..ticks_to_dry { bather.bathe([]) }
+  expect bather.reaction() == :scalded
+
+  bather.bathe([])
+  expect bather.reaction() == :dry
+}
+
+test "nothing counts while they test the water" {
+  var bather = newcomer()
+  bather.soak(each(14_00, 38_00), testing_ticks)
+  expect bather.yelps == 0 and bather.tip() == 0 and bather.patience == max_patience
+}
+
+test "stepping into cold water is a yelp" {
+  var bather = newcomer()
+  bather.soak(14_00, testing_ticks + 1)
+  expect bather.yelps == 1
+}
+
+test "a long shock is one yelp, and each new shock is another" {
+  var bather = stepped_in()
+  for temperature in [50_00, 20_00, 38_00, 20_00] { bather.soak(temperature, 20) }
+  expect bather.yelps == 3
+}
+
+test "a perfect shower earns the best tip" {
+  var bather = newcomer()
+  while not bather.is_done() { bather.soak(38_00, 1) }
+  expect bather.ticks_here == 600 and bather.tip() == 520 and bather.guest.best_tip() == 520
+}
+
+test "a bather who runs out of patience leaves early, with no tip" {
+  var bather = stepped_in()
+  bather.soak(38_00, 50)
+  while not bather.is_done() { bather.soak(14_00, 1) }
+  expect bather.has_stormed_out() and bather.tip() == 0
+  expect bather.ticks_here == testing_ticks + 50 + max_patience / 2
+}
+
+test "comfort wins their patience back" {
+  var bather = stepped_in()
+  bather.soak(35_00, 100)
+  expect bather.patience == max_patience - 100
+
+  bather.soak(38_00, 50)
+  expect bather.patience == max_patience
+}
