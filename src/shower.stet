@@ -1,0 +1,116 @@
+// One stall: its two valves, its pipe and whoever is at the end of it.
+import ./bather { Bather, Guest, Reaction }
+import ./mains { Notch }
+import ./pipe { Pipe }
+import ./water { Portion, Temperature, Water, blend, drops_per_portion }
+
+pub type Valve = hot | cold
+
+pub data Valves { hot: Notch, cold: Notch }
+
+// What happened in one tick of a visit.
+pub data Sample {
+  valves: Valves,
+  // The temperature of the mixture at the valves, if any water flowed.
+  sent: Temperature?,
+  felt: Temperature?,
+  reaction: Reaction,
+}
+
+// A bather's time in a shower, with a sample for each tick of it.
+pub type Visit { pub readonly bather: Bather, pub readonly samples: List<Sample> }
+  claim @samples.size == @bather.ticks_here
+
+const first_valves = Valves { hot: 4, cold: 6 }
+const standing_temperature = 28_00
+
+pub type Shower {
+  pub readonly valves: Valves,
+  pub readonly pipe: Pipe,
+  pub readonly visit: Visit? = none,
+  // The drops that entered the pipe in the last tick.
+  flow: Size = 0,
+}
+
+pub fn Shower.new(pipe_length: Size) -> Shower {
+  require pipe_length > 0
+
+  Shower { valves: first_valves, pipe: Pipe.new(pipe_length, standing_temperature) }
+}
+
+// Turns a valve by some notches, or as far as its stop.
+pub fn Shower.turn(edit self, valve: Valve, notches: i8) {
+  // A turn does nothing to the water that's already on its way, or to the bather.
+  claim @pipe == old @pipe and @visit == old @visit
+
+  edit notch = match valve {
+    :hot => @valves.hot
+    :cold => @valves.cold
+  }
+
+  notch = (notch + notches).clamp(0, mains.max_notch)
+}
+
+// The valves as the mains see them. An empty stall's tap is off, so it draws nothing.
+pub fn Shower.open_valves(self) -> Valves {
+  if @visit is none { Valves { hot: 0, cold: 0 } } else { @valves }
+}
+
+// How many ticks water takes to travel the pipe at the present flow, if there's any.
+pub fn Shower.delay(self) -> Size? {
+  if @flow == 0 { none } else { @pipe.portions.size * drops_per_portion / @flow }
+}
+
+pub spec fn Shower.felt(self) -> Portion? {
+  if @visit is some(visit) { visit.bather.felt } else { none }
+}
+
+pub fn Shower.admit(edit self, take guest: Guest) {
+  require @visit is none
+
+  @visit = Visit { bather: Bather.new(guest), samples: [] }
+}
+
+// Returns the visit if it's over, and leaves the stall empty.
+pub fn Shower.see_out(edit self) -> Visit? {
+  if @visit is some(visit) and visit.bather.is_done() { @visit.take() } else { none }
+}
+
+// Passes one tick, in which the mains give this shower these amounts.
+pub fn Shower.run(edit self, hot: Water, cold: Water, now: Size) {
+  spec waiting = old @pipe.portions
+  spec pushed = (old @pipe.cup.drops + hot.drops + cold.drops) / drops_per_portion
+
+  claim @valves == old @valves and (@visit is none) == (old @visit is none)
+  claim @pipe.portions.size == waiting.size
+  claim if pushed <= waiting.size { @pipe.portions[..waiting.size - pushed] == waiting[pushed..] }
+
+  // **Only what has reached them.** The bather feels the last portion that was pushed out of the
+  // far end, whatever is going in at the valves.
+  claim if pushed == 0 { @felt() == old @felt() or @felt() is none }
+  claim if 0 < pushed <= waiting.size and @visit is not none { @felt() == waiting[pushed - 1] }
+
+  // **A true record.** The visit gains one sample, of what was felt and where the valves stood.
+  claim if old @visit is some(before) and @visit is some(after) {
+    after.samples.last() is some(sample)
+      and after.samples == before.samples + [sample]
+      and sample.valves == @valves
+      and sample.felt == after.bather.felt?.temperature
+  }
+
+  mixture = blend(hot, cold)
+  @flow = mixture.drops
+  landed = @pipe.pour(mixture, now)
+
+  edit visit = @visit else return
+  var bather = visit.bather
+  bather.bathe(landed)
+  visit.samples.push(Sample {
+    valves: @valves,
+    sent: if mixture.drops > 0 { mixture.temperature } else { none },
+    felt: bather.felt?.temperature,
+    reaction: bather.reaction(),
+  })
+
+  visit.bather = bather
+}

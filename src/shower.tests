@@ -1,0 +1,60 @@
+const no_water = Water { drops: 0, temperature: 14_00 }
+
+fn occupied(pipe_length: Size, stay: Size = 600) -> Shower {
+  var shower = Shower.new(pipe_length)
+  shower.admit(Guest { name: "Mabel", ideal: 38_00, tolerance: 1_50, stay })
+  shower
+}
+
+fn Shower.samples(self) -> List<Sample> { (@visit else panic("nobody is here")).samples }
+
+test "a valve turns by itself, and stops at each end" {
+  var shower = Shower.new(5)
+  shower.turn(:hot, 1)
+  expect shower.valves == Valves { hot: 5, cold: 6 }
+
+  for _ in 0..20 {
+    shower.turn(:hot, 1)
+    shower.turn(:cold, -1)
+  }
+
+  expect shower.valves == Valves { hot: 12, cold: 0 }
+}
+
+test "an empty stall draws nothing" {
+  expect Shower.new(5).open_valves() == Valves { hot: 0, cold: 0 }
+  expect occupied(5).open_valves() == first_valves
+}
+
+test "a bather yelps at scalding water only once it has come down the pipe" {
+  var shower = occupied(20)
+  for now in 1..=42 {
+    shower.run(Water { drops: 500, temperature: 60_00 }, no_water, now)
+  }
+
+  // At half a portion a tick, the standing water takes 40 ticks, and the next portion two more.
+  expect shower.delay() == 40
+  expect shower.samples().all(sample => sample.sent == 60_00)
+  expect shower.samples().find_where(sample => sample.reaction is :scalded) == 41
+}
+
+test "with no flow, nothing arrives" {
+  var shower = occupied(20)
+  shower.run(no_water, no_water, 1)
+  expect shower.delay() is none
+  expect shower.samples()
+    == [Sample { valves: first_valves, sent: none, felt: none, reaction: :dry }]
+}
+
+test "a visit ends on time, with a sample of the valves for each tick" {
+  var shower = occupied(20, stay: 3)
+  for now in 1..=3 {
+    expect shower.see_out() is none
+    shower.turn(:hot, 1)
+    shower.run(no_water, no_water, now)
+  }
+
+  visit = shower.see_out() else panic("the visit isn't over")
+  expect visit.samples.map(sample => sample.valves.hot) == [5, 6, 7]
+  expect shower.visit is none
+}
