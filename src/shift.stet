@@ -1,0 +1,77 @@
+// A whole shift: the row of showers, the boiler that they share, and the guests who come and go.
+import arrays
+import ./mains { Boiler }
+import ./roster { Booking, ShowerIndex, shower_count }
+import ./shower { Shower, Valve, Visit }
+
+// In portions.
+const pipe_lengths: [Size; shower_count] = [20, 26, 32, 38, 44]
+
+// A visit that's over.
+pub data Record { shower: ShowerIndex, visit: Visit }
+
+pub type Shift {
+  pub readonly showers: [Shower; shower_count],
+  pub readonly boiler: Boiler,
+  // How many ticks have passed.
+  pub readonly now: Size = 0,
+  // The guests who haven't arrived yet.
+  pub readonly bookings: List<Booking>,
+  // In the order that they ended.
+  pub readonly records: List<Record> = [],
+}
+
+pub fn Shift.new(take bookings: List<Booking>) -> Shift {
+  Shift {
+    showers: arrays.map(pipe_lengths, length => Shower.new(length)),
+    boiler: Boiler.full(),
+    bookings,
+  }
+}
+
+pub fn Shift.is_over(self) -> Bool {
+  @bookings.is_empty() and @showers.all(shower => shower.visit is none)
+}
+
+// In cents, from the bathers who have left.
+pub fn Shift.tips(self) -> Int { @records.sum(record => record.visit.bather.tip()) }
+
+pub fn Shift.next_booking(self, shower: ShowerIndex) -> Booking? {
+  @bookings.first_where(booking => booking.shower == shower)
+}
+
+pub fn Shift.turn(edit self, shower: ShowerIndex, valve: Valve, notches: i8) {
+  claim @boiler == old @boiler
+
+  @showers[shower].turn(valve, notches)
+}
+
+pub fn Shift.tick(edit self) {
+  claim @boiler.drops <= old @boiler.drops
+
+  @now += 1
+  @admit_guests()
+  @run_water()
+  @see_out_guests()
+}
+
+fn Shift.admit_guests(edit self) {
+  for at, edit shower in @showers {
+    next = @bookings.find_where(booking => booking.shower == at) else continue
+    if shower.visit is none and @bookings[next].due <= @now {
+      shower.admit(@bookings.remove(next).guest)
+    }
+  }
+}
+
+fn Shift.run_water(edit self) {
+  hot = @boiler.draw(@showers.map(shower => shower.open_valves().hot))
+  cold = mains.draw_cold(@showers.map(shower => shower.open_valves().cold))
+  for at, edit shower in @showers { shower.run(hot[at], cold[at], @now) }
+}
+
+fn Shift.see_out_guests(edit self) {
+  for at, edit shower in @showers {
+    if shower.see_out() is some(visit) { @records.push(Record { shower: at, visit }) }
+  }
+}

@@ -1,0 +1,99 @@
+import ./bather { Guest }
+import ./roster { ShiftNumber }
+import ./water { drops_per_portion }
+
+// A guest who's content at any temperature that these tests send.
+fn booking(shower: ShowerIndex, due: Size, stay: Size) -> Booking {
+  Booking { guest: Guest { name: "Mabel", ideal: 35_00, tolerance: 10_00, stay }, shower, due }
+}
+
+fn Shift.wait(edit self, ticks: Size) {
+  for _ in 0..ticks { @tick() }
+}
+
+fn Shift.delay(self, shower: ShowerIndex) -> Size {
+  @showers[shower].delay() else panic("no water is flowing")
+}
+
+fn Shift.mixture(self, shower: ShowerIndex) -> Int { @showers[shower].pipe.cup.temperature }
+
+test "nothing flows until a guest is due, and the shift ends when the last one leaves" {
+  var shift = Shift.new([booking(2, 10, 100)])
+  shift.wait(9)
+  expect shift.boiler == Boiler.full() and shift.next_booking(2) is not none
+
+  shift.wait(99)
+  expect shift.showers[2].visit is not none and not shift.is_over()
+
+  shift.tick()
+  expect shift.is_over() and shift.tips() == 20
+  expect shift.records.map(record => record.shower) == [2]
+}
+
+test "an arrival slows and cools another shower, and a departure undoes that" {
+  var shift = Shift.new([booking(0, 1, 400), booking(4, 50, 50)])
+  shift.wait(49)
+  (delay_alone, mixture_alone) = (shift.delay(0), shift.mixture(0))
+
+  shift.wait(50)
+  mixture_shared = shift.mixture(0)
+  expect shift.delay(0) > delay_alone and mixture_shared < mixture_alone - 25
+
+  shift.wait(10)
+  expect shift.delay(0) == delay_alone and shift.mixture(0) > mixture_shared
+}
+
+test "opening one shower's cold valve warms another" {
+  var shift = Shift.new([booking(0, 1, 400), booking(1, 1, 400)])
+  shift.wait(20)
+  before = shift.mixture(0)
+  shift.turn(1, :cold, 6)
+  shift.wait(20)
+  expect shift.mixture(0) > before + 50
+}
+
+test "a guest whose shower is taken waits for it" {
+  var shift = Shift.new([booking(0, 1, 30), booking(0, 2, 40)])
+  shift.wait(70)
+  expect shift.records.map(record => record.visit.samples.size) == [30, 40]
+}
+
+test "a turn isn't felt until the water ahead of it has run out" (valve: Valve, notches: i8) {
+  var shift = Shift.new([booking(3, 1, 600)])
+  shift.wait(100)
+  var ahead = copy shift.showers[3].pipe.portions
+  if shift.showers[3].visit?.bather.felt is some(portion) { ahead.push(portion) }
+  shift.turn(3, valve, notches)
+
+  // Count the portions by what the mains give, and not by asking the pipe.
+  var drops = shift.showers[3].pipe.cup.drops
+  for _ in 0..200 {
+    valves = shift.showers[3].valves
+    var boiler = copy shift.boiler
+    drops += boiler.draw([valves.hot])[0].drops + mains.draw_cold([valves.cold])[0].drops
+    shift.tick()
+
+    felt = shift.showers[3].visit?.bather.felt else continue
+    expect ahead.has(felt) == (drops / drops_per_portion <= pipe_lengths[3])
+  }
+}
+
+data Turn { shower: ShowerIndex, valve: Valve, notches: i8, ticks_after: u8 }
+
+test "however the valves are turned, the shift ends with a record of every guest" (
+  number: ShiftNumber,
+  turns: List<Turn>,
+) {
+  bookings = roster.bookings(number)
+  var shift = Shift.new(bookings)
+  for turn in turns {
+    shift.turn(turn.shower, turn.valve, turn.notches)
+    if not shift.is_over() { shift.wait(turn.ticks_after) }
+  }
+
+  last_tick = bookings.map(each => each.due + each.guest.stay).max() else panic("nobody came")
+  while shift.now < last_tick { shift.tick() }
+  expect shift.is_over()
+  expect shift.records.map(record => (record.visit.bather.guest.name, record.shower)).sorted()
+    == bookings.map(each => (each.guest.name, each.shower)).sorted()
+}
