@@ -80,6 +80,7 @@ pub proof fn others_only_steal(
 // Returns the cold water that passes through each valve in a tick. It never runs out.
 pub fn draw_cold(valves: [Notch]) -> List<Water> {
   claim result.size == valves.size
+  claim every flow in result { flow.drops <= cold_supply }
 
   share(cold_supply, cold_resistance, valves)
     .map(drops => Water { drops, temperature: cold_temperature })
@@ -102,6 +103,7 @@ pub fn Boiler.temperature(self) -> Temperature {
 // Returns the hot water that passes through each valve in a tick.
 pub fn Boiler.draw(edit self, valves: [Notch]) -> List<Water> {
   claim result.size == valves.size
+  claim every flow in result { flow.drops <= hot_supply }
 
   // **Only drains.** The boiler loses just what the showers get.
   claim @drops <= old @drops

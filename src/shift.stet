@@ -20,6 +20,21 @@ pub type Shift {
   // In the order that they ended.
   pub readonly records: List<Record> = [],
 }
+  claim every at in 0..shower_count { @showers[at].pipe.portions.size == pipe_lengths[at] }
+
+// The most portions that both mains together can push out of a pipe in a tick.
+const max_portions_per_tick = 5
+
+// Whatever the bather feels now, they either felt before, or it was waiting at the far end of their
+// pipe.
+spec fn feels_only_what_arrived(before: Shower, after: Shower) -> Bool {
+  portion = after.felt() else return true
+  before.felt() == portion or before.pipe.portions[..max_portions_per_tick].has(portion)
+}
+
+spec fn has_no_new_water(before: Shower, after: Shower) -> Bool {
+  after.pipe == before.pipe and (after.felt() is none or after.felt() == before.felt())
+}
 
 pub fn Shift.new(take bookings: List<Booking>) -> Shift {
   Shift {
@@ -42,12 +57,16 @@ pub fn Shift.next_booking(self, shower: ShowerIndex) -> Booking? {
 
 pub fn Shift.turn(edit self, shower: ShowerIndex, valve: Valve, notches: i8) {
   claim @boiler == old @boiler
+  claim every at in 0..shower_count {
+    @showers[at].pipe == (old @showers)[at].pipe and @showers[at].visit == (old @showers)[at].visit
+  }
 
   @showers[shower].turn(valve, notches)
 }
 
 pub fn Shift.tick(edit self) {
   claim @boiler.drops <= old @boiler.drops
+  claim every at in 0..shower_count { feels_only_what_arrived((old @showers)[at], @showers[at]) }
 
   @now += 1
   @admit_guests()
@@ -56,6 +75,9 @@ pub fn Shift.tick(edit self) {
 }
 
 fn Shift.admit_guests(edit self) {
+  claim @boiler == old @boiler
+  claim every at in 0..shower_count { has_no_new_water((old @showers)[at], @showers[at]) }
+
   for at, edit shower in @showers {
     next = @bookings.find_where(booking => booking.shower == at) else continue
     if shower.visit is none and @bookings[next].due <= @now {
@@ -65,12 +87,18 @@ fn Shift.admit_guests(edit self) {
 }
 
 fn Shift.run_water(edit self) {
+  claim @boiler.drops <= old @boiler.drops
+  claim every at in 0..shower_count { feels_only_what_arrived((old @showers)[at], @showers[at]) }
+
   hot = @boiler.draw(@showers.map(shower => shower.open_valves().hot))
   cold = mains.draw_cold(@showers.map(shower => shower.open_valves().cold))
   for at, edit shower in @showers { shower.run(hot[at], cold[at], @now) }
 }
 
 fn Shift.see_out_guests(edit self) {
+  claim @boiler == old @boiler
+  claim every at in 0..shower_count { has_no_new_water((old @showers)[at], @showers[at]) }
+
   for at, edit shower in @showers {
     if shower.see_out() is some(visit) { @records.push(Record { shower: at, visit }) }
   }
