@@ -24,23 +24,39 @@ pub fn Pipe.new(length: Size, temperature: Temperature) -> Pipe {
 // Pours water into the inlet, and returns the portions that leave the far end, oldest first.
 pub fn Pipe.pour(edit self, inflow: Water, now: Size) -> List<Portion> {
   spec length = (old @portions).size
-  spec entering = Portion { temperature: blend(old @cup, inflow).temperature, sent_at: now }
 
   // **In order.** What left, followed by what's still inside, is what was inside, followed by what
-  // entered.
+  // entered. The first to enter is the cup, topped up, and any others are all new water.
   claim @portions.size == length
   claim (result + @portions)[..length] == old @portions
-  claim every portion in (result + @portions)[length..] { portion == entering }
+  claim every at, portion in (result + @portions)[length..] {
+    portion.sent_at == now
+      and portion.temperature
+        == if at == 0 { topped_up(old @cup, inflow) } else { inflow.temperature }
+  }
 
   // **Whole portions.** Every drop either pushed a portion out or is waiting in the cup.
   claim result.size * drops_per_portion + @cup.drops == old @cup.drops + inflow.drops
 
-  mixed = blend(@cup, inflow)
-  count = mixed.drops / drops_per_portion
-  @cup = Water { ..mixed, drops: mixed.drops % drops_per_portion }
-  @portions.grow_by(count, Portion { temperature: mixed.temperature, sent_at: now })
+  drops = @cup.drops + inflow.drops
+  count = drops / drops_per_portion
+  if count == 0 {
+    @cup = blend(@cup, inflow)
+    return []
+  }
+
+  @portions.push(Portion { temperature: topped_up(@cup, inflow), sent_at: now })
+  @portions.grow_by(count - 1, Portion { temperature: inflow.temperature, sent_at: now })
+  @cup = Water { ..inflow, drops: drops % drops_per_portion }
 
   leaving = copy @portions[..count]
   @portions.remove_range(0, count)
   leaving
+}
+
+// The temperature of the cup, once the inflow has filled it to a whole portion.
+fn topped_up(cup: Water, inflow: Water) -> Temperature {
+  require cup.drops < drops_per_portion
+
+  blend(cup, Water { ..inflow, drops: drops_per_portion - cup.drops }).temperature
 }

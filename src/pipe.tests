@@ -29,3 +29,11 @@ test "whatever is poured, it leaves oldest first and no drop is lost" (pours: Li
   expect (left + pipe.portions).map(portion => portion.sent_at).is_sorted()
   expect left.size * drops_per_portion + pipe.cup.drops == pours.sum(drops => Int(drops))
 }
+
+test "what was in the cup all goes into the next portion, and none into later ones" {
+  var pipe = Pipe.new(2, 20_00)
+  _ = pipe.pour(Water { drops: 500, temperature: 10_00 }, 1)
+  _ = pipe.pour(hot(900), 2)
+  _ = pipe.pour(hot(900), 3)
+  expect temperatures(pipe.portions) == [35_00, 60_00]
+}
