@@ -30,6 +30,8 @@ pub type Shower {
   pub readonly visit: Visit? = none,
   // The drops that entered the pipe in the last tick.
   flow: Size = 0,
+  // How many more portions have to enter the pipe before the last turn has been felt.
+  pub readonly portions_until_turn: Size = 0,
 }
 
 pub fn Shower.new(pipe_length: Size) -> Shower {
@@ -48,7 +50,12 @@ pub fn Shower.turn(edit self, valve: Valve, notches: i8) {
     :cold => @valves.cold
   }
 
-  notch = (notch + notches).clamp(0, mains.max_notch)
+  turned = (notch + notches).clamp(0, mains.max_notch)
+  if turned == notch { return }
+  notch = turned
+
+  // The next portion is partly the old mixture, which is in the cup. The one after is all new.
+  @portions_until_turn = @pipe.portions.size + 2
 }
 
 // The valves as the mains see them. An empty stall's tap is off, so it draws nothing.
@@ -101,6 +108,7 @@ pub fn Shower.run(edit self, hot: Water, cold: Water, now: Size) {
   mixture = blend(hot, cold)
   @flow = mixture.drops
   landed = @pipe.pour(mixture, now)
+  @portions_until_turn = max(@portions_until_turn - landed.size, 0)
 
   edit visit = @visit else return
   var bather = visit.bather

@@ -58,3 +58,23 @@ test "a visit ends on time, with a sample of the valves for each tick" {
   expect visit.samples.map(sample => sample.valves.hot) == [5, 6, 7]
   expect shower.visit is none
 }
+
+test "the last turn is tracked until the bather feels all of it" {
+  var shower = occupied(20)
+  shower.run(Water { drops: 300, temperature: 14_00 }, no_water, 1)
+  shower.turn(:hot, 1)
+  for now in 2..60 {
+    shower.run(Water { drops: 500, temperature: 60_00 }, no_water, now)
+    expect (shower.portions_until_turn == 0) == (shower.samples().last()?.felt == 60_00)
+  }
+
+  expect shower.portions_until_turn == 0
+}
+
+test "pushing a valve against its stop isn't a turn" {
+  var shower = occupied(1)
+  shower.turn(:hot, 12)
+  shower.run(Water { drops: 3000, temperature: 60_00 }, no_water, 1)
+  shower.turn(:hot, 1)
+  expect shower.portions_until_turn == 0
+}
