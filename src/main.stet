@@ -7,6 +7,7 @@ import screen_io { ScreenIo }
 import terminal
 import extra/term_ui as ui
 import ./app { App }
+import ./roster
 import ./view
 
 // Work a bathhouse's mixing valves, for bathers at the ends of long pipes.
@@ -15,10 +16,14 @@ data Options is cli.Cli {}
 // How long the program has to finish after a signal such as SIGTERM.
 const time_to_stop = 5s
 
+const ui_options = ui.Options { uses_mouse: false, uses_alt: false }
+
 // Takes over the terminal, runs the view until it ends, and then puts the terminal back.
 fn run_on_screen(edit app: App) -> ui.Ending {
   (ending, received) = terminal.full_screen(time_to_stop, screen => with ScreenIo = screen.io() {
-    ui.run(edit app, (edit _draft, edit provider) => with ui.View = edit provider { view.show() })
+    ui.run(edit app, ui_options, (edit draft, edit provider) => with ui.View = edit provider {
+      view.show(edit draft)
+    })
   })
 
   // If a signal stopped the program, it exits by that signal once main has returned.
@@ -28,7 +33,7 @@ fn run_on_screen(edit app: App) -> ui.Ending {
 
 fn main() -> u8 {
   _ = cli.read<Options>("hot-water") catch e { return cli.report(e) }
-  var app = App {}
+  var app = App.new(Random.below(roster.max_shift_number) + 1)
   ending = run_on_screen(edit app) catch e {
     return io.report(1, "hot-water: can't use the terminal: {e}")
   }

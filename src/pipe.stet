@@ -7,6 +7,8 @@ pub type Pipe {
   pub readonly portions: List<Portion>,
   // Water that doesn't make a whole portion yet.
   pub readonly cup: Water,
+  // How many portions have left.
+  pub readonly delivered: Size = 0,
 }
   claim @portions.size > 0
   claim @cup.drops < drops_per_portion
@@ -51,6 +53,7 @@ pub fn Pipe.pour(edit self, inflow: Water, now: Size) -> List<Portion> {
 
   leaving = copy @portions[..count]
   @portions.remove_range(0, count)
+  @delivered += count
   leaving
 }
 

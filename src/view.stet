@@ -1,7 +1,31 @@
-// What the screen shows, and what each key does.
+// Connects the app to the terminal's keys, clock and screen.
 import extra/term_ui as ui
+import extra/tui { Frame }
+import ./app { App }
+import ./floor_view
+import ./paint
+import ./water { ticks_per_second }
 
-pub fn show() {
-  ui.label("HOT WATER ON ITS WAY")
-  if ui.is_pressed(:char('q')) { ui.quit() }
+// This runs again after every key or timer, so it changes the app only inside a handler.
+pub fn show(edit app: App) {
+  ui.intercept_keys(event => {
+    :key(key, :plain) = event else return false
+    app.press(key)
+    if app.has_quit { ui.quit() }
+    true
+  })
+
+  if ui.every("tick", 1s / ticks_per_second) { app.tick() }
+  ui.canvas((edit frame) => draw(edit frame, app))
+}
+
+fn draw(edit frame: Frame, app: App) {
+  var page = Frame.new((paint.columns, paint.rows))
+  floor_view.draw(edit page, app.shift, app.selected)
+  frame.put_frame(
+    max(frame.columns - page.columns, 0) / 2,
+    max(frame.rows - page.rows, 0) / 2,
+    page,
+  )
+  paint.fill_background(edit frame, paint.night)
 }

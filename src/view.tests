@@ -1,7 +1,55 @@
 // A Session runs the view with no terminal.
+import ./shower { Valves }
 
-test "the screen shows the title" {
-  var session = ui.Session.new((80, 24))
-  frame = session.render((edit provider) => with ui.View = edit provider { show() })
-  expect frame.text().contains("HOT WATER ON ITS WAY")
+type Game { app: App, session: ui.Session }
+
+fn Game.new() -> Game {
+  var game = Game { app: App.new(1), session: ui.Session.new((80, 24)) }
+  _ = game.screen()
+  game
+}
+
+fn Game.screen(edit self) -> Text {
+  @session.render((edit provider) => with ui.View = edit provider { show(edit @app) }).text()
+}
+
+fn Game.type_keys(edit self, keys: Str) {
+  @session.send_keys(keys)
+  _ = @screen()
+}
+
+fn Game.wait(edit self, ticks: Size) {
+  for _ in 0..ticks {
+    @session.advance(100ms)
+    _ = @screen()
+  }
+}
+
+const left = "\x1b[D"
+const right = "\x1b[C"
+
+test "the keys turn the chosen shower's valves, even with Caps Lock on" {
+  var game = Game.new()
+  game.type_keys("3wwwse{right}SDD")
+  expect game.app.shift.showers[2].valves == Valves { hot: 6, cold: 7 }
+  expect game.app.shift.showers[3].valves == Valves { hot: 3, cold: 4 }
+  expect game.screen().contains("H6══◆══C7")
+}
+
+test "the arrows go round the row, and there's no sixth shower" {
+  var game = Game.new()
+  game.type_keys("{left}60")
+  expect game.app.selected == 4
+
+  game.type_keys(right)
+  expect game.app.selected == 0
+}
+
+test "the boiler drains as time passes" {
+  var game = Game.new()
+  expect game.screen().contains("100%") and game.screen().contains("12 guests to come")
+
+  game.wait(60)
+  expect game.app.shift.now == 60
+  expect game.screen().contains("99%") and game.screen().contains("11 guests to come")
 }

@@ -1,0 +1,67 @@
+// The colors, and ways of drawing that the screens share.
+import extra/tui { Color, Frame, Style }
+import ./water { Temperature, ticks_per_second }
+
+// Every screen is drawn at this size, in the middle of the terminal.
+pub const columns = 80
+pub const rows = 24
+
+// The game brings its own background, since pale water wouldn't show on a light theme.
+pub const night: Color = :numbered(233)
+pub const spotlight: Color = :numbered(236)
+
+pub const plain = Style { color: :numbered(252) }
+pub const strong = Style { color: :numbered(231), bold: true }
+pub const quiet = Style { color: :numbered(246) }
+pub const faint = Style { color: :numbered(240) }
+pub const hot = Style { color: :numbered(203) }
+pub const cold = Style { color: :numbered(39) }
+pub const gold = Style { color: :numbered(220), bold: true }
+
+// The bands are wider than a bather's tolerance, so a pipe's color is a hint and not an answer.
+pub table water_color(temperature: Temperature) -> Color {
+  0..=24_99     => :numbered(27)
+  25_00..=29_99 => :numbered(33)
+  30_00..=33_99 => :numbered(81)
+  34_00..=37_99 => :numbered(159)
+  38_00..=41_99 => :numbered(223)
+  42_00..=45_99 => :numbered(215)
+  46_00..=50_99 => :numbered(208)
+  else          => :numbered(196)
+}
+
+pub fn put_centered(edit frame: Frame, row: Int, text: Str, style: Style) {
+  frame.put((frame.columns - tui.display_width(text)) / 2, row, text, style)
+}
+
+pub fn put_right(edit frame: Frame, row: Int, text: Str, style: Style) {
+  frame.put(frame.columns - 1 - tui.display_width(text), row, text, style)
+}
+
+// Draws a row of keys, each followed by what it does.
+pub fn put_keys(edit frame: Frame, row: Int, keys: [(Str, Str)]) {
+  frame.put(1, row, "", plain)
+  for (key, action) in keys {
+    frame.append(key, strong)
+    frame.append(" {action}   ", quiet)
+  }
+}
+
+// Gives a background to every cell that has none.
+pub fn fill_background(edit frame: Frame, background: Color) {
+  for row, runs in frame.runs() {
+    frame.put(0, row, " ".repeat(frame.columns), Style { background })
+    frame.put(0, row, "", plain)
+    for run in runs {
+      is_bare = run.style.background is :usual
+      frame.append(run.text, if is_bare { Style { ..run.style, background } } else { run.style })
+    }
+  }
+}
+
+pub fn seconds(ticks: Size) -> Text { "{(F64(ticks) / F64(ticks_per_second)).to_fixed(1)}s" }
+
+pub fn dollars(cents: Size) -> Text { "${cents / 100}.{(cents % 100).zero_pad(2)}" }
+
+expect seconds(42) == "4.2s" and seconds(100) == "10.0s"
+expect dollars(5) == "$0.05" and dollars(1230) == "$12.30"
