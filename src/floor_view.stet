@@ -1,12 +1,19 @@
 // The screen during a shift: the boiler, the row of stalls and the keys.
 import extra/tui { Frame }
+import ./bather_view
 import ./paint
 import ./plumbing_view
 import ./roster { ShowerIndex, shower_count }
 import ./shift { Shift }
+import ./water { ticks_per_second }
 
 const stall_row = 2
 const stall_size = (paint.columns / shower_count, 20)
+const boiler_cells = 25
+
+// How long an empty stall shows who has just left, and who's coming.
+const farewell_ticks = 4 * ticks_per_second
+const notice_ticks = 10 * ticks_per_second
 
 const keys: [(Str, Str)] = [
   ("←→ 1-5", "shower"),
@@ -17,17 +24,43 @@ const keys: [(Str, Str)] = [
 
 pub fn draw(edit frame: Frame, shift: Shift, selected: ShowerIndex) {
   draw_header(edit frame, shift)
-  for at, shower in shift.showers {
+  for at in 0..shower_count {
     var stall = Frame.new(stall_size)
-    plumbing_view.draw(edit stall, shower)
-    if at == selected { paint.fill_background(edit stall, paint.spotlight) }
+    draw_stall(edit stall, shift, at, at == selected)
     frame.put_frame(at * stall.columns, stall_row, stall)
   }
 
   paint.put_keys(edit frame, paint.rows - 1, keys)
 }
 
-const boiler_cells = 25
+fn draw_stall(edit frame: Frame, shift: Shift, at: ShowerIndex, is_selected: Bool) {
+  shower = shift.showers[at]
+  plumbing_view.draw(edit frame, shower)
+
+  var sign = "{at + 1}"
+  if shower.visit is some(visit) {
+    bather_view.draw_bather(edit frame, visit.bather, shift.now)
+    sign.add(" {visit.bather.guest.name}")
+  } else {
+    last = shift.records.last_where(record => record.shower == at)
+    if last is some(record) and shift.now - record.ended_at < farewell_ticks {
+      bather_view.draw_farewell(edit frame, record.visit.bather)
+    }
+
+    if shift.next_booking(at) is some(booking) and booking.due - shift.now <= notice_ticks {
+      bather_view.draw_expected(edit frame, booking, shift.now)
+      sign.add(" {booking.guest.name}")
+    }
+  }
+
+  frame.put(0, bather_view.floor_row, "─".repeat(frame.columns), paint.faint)
+  if is_selected {
+    paint.put_centered(edit frame, bather_view.floor_row, "> {sign} <", paint.chosen)
+    paint.fill_background(edit frame, paint.spotlight)
+  } else {
+    paint.put_centered(edit frame, bather_view.floor_row, " {sign} ", paint.strong)
+  }
+}
 
 fn draw_header(edit frame: Frame, shift: Shift) {
   percent = shift.boiler.percent_full()

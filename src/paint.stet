@@ -1,5 +1,6 @@
 // The colors, and ways of drawing that the screens share.
 import extra/tui { Color, Frame, Style }
+import ./bather { Reaction }
 import ./water { Temperature, ticks_per_second }
 
 // Every screen is drawn at this size, in the middle of the terminal.
@@ -17,6 +18,7 @@ pub const faint = Style { color: :numbered(240) }
 pub const hot = Style { color: :numbered(203) }
 pub const cold = Style { color: :numbered(39) }
 pub const gold = Style { color: :numbered(220), bold: true }
+pub const chosen = Style { ..gold, reverse: true }
 
 // The bands are wider than a bather's tolerance, so a pipe's color is a hint and not an answer.
 pub table water_color(temperature: Temperature) -> Color {
@@ -28,6 +30,15 @@ pub table water_color(temperature: Temperature) -> Color {
   42_00..=45_99 => :numbered(215)
   46_00..=50_99 => :numbered(208)
   else          => :numbered(196)
+}
+
+pub table reaction_style(reaction: Reaction) -> Style {
+  :dry or :trickle => Style { color: :numbered(183) }
+  :freezing        => Style { color: :numbered(39), bold: true }
+  :chilly          => Style { color: :numbered(117) }
+  :content         => Style { color: :numbered(114) }
+  :too_warm        => Style { color: :numbered(215) }
+  :scalded         => Style { color: :numbered(203), bold: true }
 }
 
 pub fn put_centered(edit frame: Frame, row: Int, text: Str, style: Style) {

@@ -8,7 +8,7 @@ import ./shower { Shower, Valve, Visit }
 const pipe_lengths: [Size; shower_count] = [20, 26, 32, 38, 44]
 
 // A visit that's over.
-pub data Record { shower: ShowerIndex, visit: Visit }
+pub data Record { shower: ShowerIndex, visit: Visit, ended_at: Size }
 
 pub type Shift {
   pub readonly showers: [Shower; shower_count],
@@ -100,6 +100,8 @@ fn Shift.see_out_guests(edit self) {
   claim every at in 0..shower_count { has_no_new_water((old @showers)[at], @showers[at]) }
 
   for at, edit shower in @showers {
-    if shower.see_out() is some(visit) { @records.push(Record { shower: at, visit }) }
+    if shower.see_out() is some(visit) {
+      @records.push(Record { shower: at, visit, ended_at: @now })
+    }
   }
 }

@@ -53,3 +53,27 @@ test "the boiler drains as time passes" {
   expect game.app.shift.now == 60
   expect game.screen().contains("99%") and game.screen().contains("11 guests to come")
 }
+
+test "a guest is announced, complains of old water, and storms out if nobody helps" {
+  var game = Game.new()
+  name = copy game.app.shift.bookings[0].guest.name
+  expect game.screen().contains("> 1 {name} <") and game.screen().contains("due in")
+
+  game.type_keys("dddddd")
+  game.wait(60)
+  expect game.screen().contains("standing water") and not game.screen().contains("HOT")
+
+  game.wait(70)
+  expect remarks_shown(game.screen(), ["SCALDING", "BOILING", "HOT HOT"]) == 1
+  expect game.screen().contains("sent 7s ago")
+
+  while game.app.shift.records.is_empty() { game.wait(1) }
+  expect game.screen().contains("stormed out!")
+
+  game.wait(40)
+  expect not game.screen().contains("stormed out!")
+}
+
+fn remarks_shown(screen: Str, remarks: [Str]) -> Int {
+  remarks.count(remark => screen.contains(remark))
+}
