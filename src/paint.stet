@@ -60,13 +60,16 @@ pub fn put_keys(edit frame: Frame, row: Int, keys: [(Str, Str)]) {
 
 // Gives a background to every cell that has none.
 pub fn fill_background(edit frame: Frame, background: Color) {
-  for row, runs in frame.runs() {
-    frame.put(0, row, " ".repeat(frame.columns), Style { background })
-    frame.put(0, row, "", plain)
-    for run in runs {
-      is_bare = run.style.background is :usual
-      frame.append(run.text, if is_bare { Style { ..run.style, background } } else { run.style })
-    }
+  for row, runs in frame.runs() { fill_row(edit frame, row, runs, background) }
+}
+
+// The same for one row, which holds these runs.
+pub fn fill_row(edit frame: Frame, row: Int, runs: [tui.Run], background: Color) {
+  frame.put(0, row, " ".repeat(frame.columns), Style { background })
+  frame.put(0, row, "", plain)
+  for run in runs {
+    is_bare = run.style.background is :usual
+    frame.append(run.text, if is_bare { Style { ..run.style, background } } else { run.style })
   }
 }
 

@@ -1,0 +1,129 @@
+// One visit's chart: the temperatures above, and the valves below on the same time axis.
+import extra/tui { Frame, Style }
+import ./mains { Notch, max_notch }
+import ./paint
+import ./plot { Plot, Point, dots_per_row }
+import ./shower { Visit }
+import ./water { Temperature, ticks_per_second }
+
+const plot_left = 6
+const plot_columns = 48
+
+// The bather's ideal is the middle row.
+const rows_each_side = 5
+const temperature_rows = 2 * rows_each_side + 1
+
+const axis_row = temperature_rows
+const valve_row = axis_row + 1
+const valve_rows = 6
+const legend_row = valve_row + valve_rows
+
+pub const size = (plot_left + plot_columns + 4, legend_row + 1)
+
+const ticks_per_label = 10 * ticks_per_second
+
+const sent_style = Style { color: :numbered(243) }
+const both_style = Style { color: :numbered(177) }
+const ideal_background: tui.Color = :numbered(22)
+
+// `step` is the difference between one row and the next.
+data Scale { ideal: Temperature, step: Int }
+
+// The finest scale of whole degrees that has room for every temperature.
+fn Scale.fitting(visit: Visit) -> Scale {
+  ideal = visit.bather.guest.ideal
+  var furthest = 0
+  for sample in visit.samples {
+    if sample.sent is some(sent) { furthest = max(furthest, (sent - ideal).abs()) }
+    if sample.felt is some(felt) { furthest = max(furthest, (felt - ideal).abs()) }
+  }
+
+  Scale { ideal, step: (2 * furthest / (temperature_rows * 1_00) + 1) * 1_00 }
+}
+
+fn Scale.point(self, temperature: Temperature?, style: Style) -> Point? {
+  above_bottom = (try temperature) - @ideal + temperature_rows * @step / 2
+  Point { height: above_bottom * dots_per_row / @step, style }
+}
+
+fn valve_height(notch: Notch) -> Size { notch * (valve_rows * dots_per_row - 1) / max_notch }
+
+fn valve_point(notch: Notch, style: Style) -> Point? {
+  Point { height: valve_height(notch), style }
+}
+
+pub fn draw(edit frame: Frame, visit: Visit) {
+  require not visit.samples.is_empty()
+
+  draw_temperatures(edit frame, visit)
+  draw_time_axis(edit frame, visit.samples.size)
+  draw_valves(edit frame, visit)
+
+  frame.put(plot_left, legend_row, "── felt  ", paint.reaction_style(:content))
+  frame.append("── sent  ", sent_style)
+  frame.append("── hot  ", paint.hot)
+  frame.append("── cold  ", paint.cold)
+  frame.append("── both valves", both_style)
+}
+
+fn draw_temperatures(edit frame: Frame, visit: Visit) {
+  scale = Scale.fitting(visit)
+  for row in 0..temperature_rows {
+    degrees = (scale.ideal + (rows_each_side - row) * scale.step) / 1_00
+    put_label(
+      edit frame,
+      row,
+      "{degrees}°",
+      if row == rows_each_side { paint.strong } else { paint.quiet },
+    )
+  }
+
+  sent = visit.samples.map(sample => scale.point(sample.sent, sent_style))
+  felt =
+    visit.samples.map(sample => scale.point(sample.felt, paint.reaction_style(sample.reaction)))
+  var area = Frame.new((plot_columns, temperature_rows))
+  Plot.new(plot_columns, temperature_rows, sent).draw(edit area, 0, 0)
+  Plot.new(plot_columns, temperature_rows, felt).draw(edit area, 0, 0)
+  paint.fill_row(edit area, rows_each_side, area.runs()[rows_each_side], ideal_background)
+  frame.put_frame(plot_left, 0, area)
+}
+
+fn draw_time_axis(edit frame: Frame, ticks: Size) {
+  frame.put(plot_left - 1, axis_row, "├" + "─".repeat(plot_columns), paint.faint)
+  for tick in 0..ticks by ticks_per_label {
+    frame.put(
+      plot_left + tick * plot_columns / ticks,
+      axis_row,
+      "{tick / ticks_per_second}s",
+      paint.quiet,
+    )
+  }
+}
+
+fn draw_valves(edit frame: Frame, visit: Visit) {
+  for row in 0..valve_rows { put_label(edit frame, valve_row + row, "", paint.quiet) }
+  put_label(edit frame, valve_row, "open", paint.quiet)
+  put_label(edit frame, valve_row + valve_rows - 1, "shut", paint.quiet)
+
+  hot = visit.samples.map(sample => valve_point(sample.valves.hot, paint.hot))
+  cold = visit.samples.map(sample => valve_point(sample.valves.cold, paint.cold))
+  var lines = Plot.new(plot_columns, valve_rows, hot)
+  lines.merge(Plot.new(plot_columns, valve_rows, cold), both_style)
+  lines.draw(edit frame, plot_left, valve_row)
+
+  // Each line is named at its end, for a terminal that has no color.
+  last = visit.samples[visit.samples.size - 1].valves
+  (hot_row, cold_row) = (row_of_notch(last.hot), row_of_notch(last.cold))
+  right = plot_left + plot_columns
+  frame.put(right, hot_row, "H", paint.hot)
+  frame.put(if cold_row == hot_row { right + 1 } else { right }, cold_row, "C", paint.cold)
+}
+
+fn row_of_notch(notch: Notch) -> Int {
+  valve_row + valve_rows - 1 - valve_height(notch) / dots_per_row
+}
+
+fn put_label(edit frame: Frame, row: Int, label: Str, style: Style) {
+  frame.put(plot_left - 2 - tui.display_width(label), row, label, style)
+  frame.put(plot_left - 1, row, "│", paint.faint)
+}

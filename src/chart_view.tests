@@ -1,0 +1,59 @@
+import ./bather { Guest }
+import ./shower { Shower }
+import ./water { Water }
+
+// Sends half a portion a tick, at each of these temperatures in turn, down a pipe of 4 seconds. The
+// hot valve opens fully after 12 seconds.
+fn visit_of(ideal: Temperature, sent: [Temperature]) -> Visit {
+  var stall = Shower.new(20)
+  stall.admit(Guest { name: "Mabel", ideal, tolerance: 1_50, stay: sent.size })
+  for tick, temperature in sent {
+    if tick == 120 { stall.turn(:hot, 12) }
+    stall.run(Water { drops: 500, temperature }, Water { drops: 0, temperature }, tick + 1)
+  }
+
+  stall.visit else panic("nobody is here")
+}
+
+fn charted(visit: Visit) -> List<Text> {
+  var frame = Frame.new(size)
+  draw(edit frame, visit)
+  frame.text().lines().map(line => "{line.trim_end()}")
+}
+
+test "the chart sets what was felt against what was sent, and against the valves" {
+  lines = charted(
+    visit_of(38_00, List.filled(120, Temperature(38_00)) + List.filled(120, Temperature(46_00)))
+  )
+
+  // The standing water lasts 4 seconds. What's sent at 12 seconds is felt at 16.
+  expect lines == [
+    " 48° │",
+    " 46° │                        ⡖⠒⠒⠒⠒⠒⠒⠒⡖⠒⠒⠒⠒⠒⠒⠒⠒⠒⠒⠒⠒⠒⠒⠒",
+    " 44° │                        ⡇       ⡇",
+    " 42° │                        ⡇       ⡇",
+    " 40° │                        ⡇       ⡇",
+    " 38° │⠒⠒⠒⠒⠒⠒⠒⠒⡖⠒⠒⠒⠒⠒⠒⠒⠒⠒⠒⠒⠒⠒⠒⠒⠒⠒⠒⠒⠒⠒⠒⠒⠃",
+    " 36° │        ⡇",
+    " 34° │        ⡇",
+    " 32° │        ⡇",
+    " 30° │        ⡇",
+    " 28° │⠒⠒⠒⠒⠒⠒⠒⠒⠃",
+    "     ├0s──────────────────10s─────────────────20s─────",
+    "open │                        ⡏⠉⠉⠉⠉⠉⠉⠉⠉⠉⠉⠉⠉⠉⠉⠉⠉⠉⠉⠉⠉⠉⠉⠉H",
+    "     │                        ⡇",
+    "     │                        ⡇",
+    "     │⠉⠉⠉⠉⠉⠉⠉⠉⠉⠉⠉⠉⠉⠉⠉⠉⠉⠉⠉⠉⠉⠉⠉⠉⡏⠉⠉⠉⠉⠉⠉⠉⠉⠉⠉⠉⠉⠉⠉⠉⠉⠉⠉⠉⠉⠉⠉⠉C",
+    "     │⠉⠉⠉⠉⠉⠉⠉⠉⠉⠉⠉⠉⠉⠉⠉⠉⠉⠉⠉⠉⠉⠉⠉⠉⠁",
+    "shut │",
+    "      ── felt  ── sent  ── hot  ── cold  ── both valves",
+  ]
+}
+
+test "any temperatures fit on the chart" (
+  ideal: Temperature,
+  first: Temperature,
+  rest: List<Temperature>,
+) {
+  expect charted(visit_of(ideal, [first] + rest))[rows_each_side].contains("{ideal / 100}° │")
+}
