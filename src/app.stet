@@ -1,11 +1,14 @@
 // The state of the interface, and what each key does to it.
 import extra/tui { Key }
-import ./roster { ShiftNumber, ShowerIndex, shower_count }
+import ./roster { ShiftNumber, ShowerIndex, max_shift_number, shower_count }
 import ./shift { Shift }
+
+pub type Screen = working | report(chosen: Size)
 
 pub type App {
   pub readonly number: ShiftNumber,
   pub readonly shift: Shift,
+  pub readonly screen: Screen = :working,
   pub readonly selected: ShowerIndex = 0,
   pub readonly has_quit: Bool = false,
 }
@@ -14,10 +17,23 @@ pub fn App.new(number: ShiftNumber) -> App {
   App { number, shift: Shift.new(roster.bookings(number)) }
 }
 
-pub fn App.tick(edit self) { @shift.tick() }
+pub fn App.tick(edit self) {
+  require @screen is :working
+
+  @shift.tick()
+  if @shift.is_over() { @screen = :report(0) }
+}
 
 pub fn App.press(edit self, key: Key) {
-  match ignoring_case(key) {
+  lower: Key = if key is :char(char) { :char(char.lower_ascii()) } else { key }
+  match @screen {
+    :working => @press_at_work(lower)
+    :report(chosen) => @press_in_report(lower, chosen)
+  }
+}
+
+fn App.press_at_work(edit self, key: Key) {
+  match key {
     :left => @selected = (@selected - 1).floor_mod(shower_count)
     :right => @selected = (@selected + 1) % shower_count
     :char('w') => @shift.turn(@selected, :hot, 1)
@@ -30,6 +46,14 @@ pub fn App.press(edit self, key: Key) {
   }
 }
 
-fn ignoring_case(key: Key) -> Key {
-  if key is :char(char) { :char(char.lower_ascii()) } else { key }
+// None of the keys for working leaves the report, since the shift can end as one is pressed.
+fn App.press_in_report(edit self, key: Key, chosen: Size) {
+  match key {
+    :up | :left => @screen = :report((chosen - 1).floor_mod(@shift.records.size))
+    :down | :right => @screen = :report((chosen + 1) % @shift.records.size)
+    :char('n') => self = App.new(@number % max_shift_number + 1)
+    :char('r') => self = App.new(@number)
+    :char('q') => @has_quit = true
+    else => {}
+  }
 }

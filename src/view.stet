@@ -4,6 +4,7 @@ import extra/tui { Frame }
 import ./app { App }
 import ./floor_view
 import ./paint
+import ./report_view
 import ./water { ticks_per_second }
 
 // This runs again after every key or timer, so it changes the app only inside a handler.
@@ -15,13 +16,17 @@ pub fn show(edit app: App) {
     true
   })
 
-  if ui.every("tick", 1s / ticks_per_second) { app.tick() }
+  if app.screen is :working and ui.every("tick", 1s / ticks_per_second) { app.tick() }
   ui.canvas((edit frame) => draw(edit frame, app))
 }
 
 fn draw(edit frame: Frame, app: App) {
   var page = Frame.new((paint.columns, paint.rows))
-  floor_view.draw(edit page, app.shift, app.selected)
+  match app.screen {
+    :working => floor_view.draw(edit page, app.shift, app.selected)
+    :report(chosen) => report_view.draw(edit page, app.number, app.shift, chosen)
+  }
+
   frame.put_frame(
     max(frame.columns - page.columns, 0) / 2,
     max(frame.rows - page.rows, 0) / 2,

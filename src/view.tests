@@ -1,10 +1,11 @@
 // A Session runs the view with no terminal.
+import ./roster
 import ./shower { Valves }
 
 type Game { app: App, session: ui.Session }
 
-fn Game.new() -> Game {
-  var game = Game { app: App.new(1), session: ui.Session.new((80, 24)) }
+fn Game.new(number: roster.ShiftNumber = 1) -> Game {
+  var game = Game { app: App.new(number), session: ui.Session.new((80, 24)) }
   _ = game.screen()
   game
 }
@@ -25,6 +26,13 @@ fn Game.wait(edit self, ticks: Size) {
   }
 }
 
+// Runs to the end of the shift without drawing it.
+fn Game.finish(edit self) {
+  while @app.screen is :working { @app.tick() }
+}
+
+const up = "\x1b[A"
+const down = "\x1b[B"
 const left = "\x1b[D"
 const right = "\x1b[C"
 
@@ -76,4 +84,43 @@ test "a guest is announced, complains of old water, and storms out if nobody hel
 
 fn remarks_shown(screen: Str, remarks: [Str]) -> Int {
   remarks.count(remark => screen.contains(remark))
+}
+
+test "the shift ends with a chart for every bather" {
+  var game = Game.new()
+  guests = game.app.shift.bookings.map(booking => booking.guest)
+  game.finish()
+  expect game.screen().contains("Shift 1 is over. Your rank: Public Menace")
+
+  var screens = List<Text>()
+  for _ in guests {
+    screens.push(game.screen())
+    game.type_keys(down)
+  }
+
+  for guest in guests {
+    expect screens.count(screen => screen.contains("{guest.name} wanted {guest.ideal / 100}°")) == 1
+  }
+
+  expect game.screen() == screens[0]
+  game.type_keys(up)
+  expect game.screen() == screens[11]
+}
+
+test "the report stays through late keys and passing time" {
+  var game = Game.new()
+  game.finish()
+  report = game.screen()
+  game.type_keys("wsed12345 ")
+  game.wait(5)
+  expect game.screen() == report
+}
+
+test "R repeats the shift, and N goes on to the next" {
+  (number, key, next) = each((7, "r", 7), (7, "n", 8), (9999, "n", 1))
+  var game = Game.new(number)
+  game.finish()
+  game.type_keys(key)
+  expect game.app.screen is :working and game.app.number == next
+  expect game.app.shift.now == 0 and game.app.shift.bookings == roster.bookings(next)
 }

@@ -1,0 +1,74 @@
+// The screen at the end of a shift: how it went, the list of bathers, and the chosen one's chart.
+import extra/tui { Frame }
+import ./bather { Bather }
+import ./chart_view
+import ./paint
+import ./roster { ShiftNumber }
+import ./shift { Record, Shift }
+
+const list_row = 4
+const chart_column = 21
+
+const keys: [(Str, Str)] = [
+  ("↑↓", "bather"),
+  ("N", "next shift"),
+  ("R", "repeat this one"),
+  ("Q", "quit"),
+]
+
+// By the percentage of the possible tips that were earned.
+table rank(percent: Int) -> Str {
+  80..=100 => "Master of the Mains"
+  65..=79  => "Steady Hand"
+  45..=64  => "Promising Plumber"
+  20..=44  => "Valve Fiddler"
+  else     => "Public Menace"
+}
+
+pub fn draw(edit frame: Frame, number: ShiftNumber, shift: Shift, chosen: Size) {
+  draw_summary(edit frame, number, shift)
+  for at, record in shift.records {
+    style = if at == chosen { paint.chosen } else { paint.plain }
+    frame.put(1, list_row + at, list_entry(record.visit.bather, at == chosen), style)
+  }
+
+  record = shift.records[chosen]
+  frame.put(chart_column + 1, list_row - 1, heading(record), paint.strong)
+  var chart = Frame.new(chart_view.size)
+  chart_view.draw(edit chart, record.visit)
+  frame.put_frame(chart_column, list_row, chart)
+
+  paint.put_keys(edit frame, paint.rows - 1, keys)
+}
+
+fn draw_summary(edit frame: Frame, number: ShiftNumber, shift: Shift) {
+  best = shift.records.sum(record => record.visit.bather.guest.best_tip())
+  frame.put(1, 0, "Shift {number} is over. Your rank: ", paint.plain)
+  frame.append(rank(shift.tips() * 100 / best), paint.gold)
+  paint.put_right(
+    edit frame,
+    0,
+    "Tips {paint.dollars(shift.tips())} of {paint.dollars(best)}",
+    paint.gold,
+  )
+
+  yelps = shift.records.sum(record => record.visit.bather.yelps).with_noun("yelp", "yelps")
+  stormed = shift.records.count(record => record.visit.bather.has_stormed_out())
+  boiler = shift.boiler.percent_full()
+  frame.put(1, 1, "{yelps}, {stormed} stormed out, and {boiler}% left in the boiler.", paint.quiet)
+}
+
+fn list_entry(person: Bather, is_chosen: Bool) -> Text {
+  outcome = if person.has_stormed_out() { "stormed" } else { paint.dollars(person.tip()) }
+  "{if is_chosen { ">" } else { " " }} {person.guest.name.pad_end(7)}{outcome.pad_start(7)} "
+}
+
+fn heading(record: Record) -> Text {
+  person = record.visit.bather
+  wanted = "{person.guest.name} wanted {person.guest.ideal / 1_00}° in shower {record.shower + 1}"
+  match person.yelps {
+    0 => "{wanted}, and never yelped."
+    1 => "{wanted}, and yelped once."
+    else => "{wanted}, and yelped {person.yelps} times."
+  }
+}
