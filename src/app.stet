@@ -3,18 +3,18 @@ import extra/tui { Key }
 import ./roster { ShiftNumber, ShowerIndex, max_shift_number, shower_count }
 import ./shift { Shift }
 
-pub type Screen = working | report(chosen: Size)
+pub type Screen = title | working | paused | asking_to_quit | report(chosen: Size)
 
 pub type App {
   pub readonly number: ShiftNumber,
   pub readonly shift: Shift,
-  pub readonly screen: Screen = :working,
+  pub readonly screen: Screen,
   pub readonly selected: ShowerIndex = 0,
   pub readonly has_quit: Bool = false,
 }
 
-pub fn App.new(number: ShiftNumber) -> App {
-  App { number, shift: Shift.new(roster.bookings(number)) }
+pub fn App.new(number: ShiftNumber, screen: Screen = :title) -> App {
+  App { number, shift: Shift.new(roster.bookings(number)), screen }
 }
 
 pub fn App.tick(edit self) {
@@ -24,10 +24,17 @@ pub fn App.tick(edit self) {
   if @shift.is_over() { @screen = :report(0) }
 }
 
+pub fn App.pause(edit self) {
+  require @screen is :working
+
+  @screen = :paused
+}
+
 pub fn App.press(edit self, key: Key) {
   lower: Key = if key is :char(char) { :char(char.lower_ascii()) } else { key }
   match @screen {
     :working => @press_at_work(lower)
+    :title | :paused | :asking_to_quit => @press_while_waiting(lower)
     :report(chosen) => @press_in_report(lower, chosen)
   }
 }
@@ -40,19 +47,30 @@ fn App.press_at_work(edit self, key: Key) {
     :char('s') => @shift.turn(@selected, :hot, -1)
     :char('e') => @shift.turn(@selected, :cold, 1)
     :char('d') => @shift.turn(@selected, :cold, -1)
-    :char('q') => @has_quit = true
+    :char(' ') | :escape => @pause()
+    // Q is next to W, so a slip mustn't end the shift.
+    :char('q') => @screen = :asking_to_quit
     :char(char) if char is '1'..='5' => @selected = Int(char) - Int('1')
     else => {}
   }
 }
 
-// None of the keys for working leaves the report, since the shift can end as one is pressed.
+fn App.press_while_waiting(edit self, key: Key) {
+  match (@screen, key) {
+    (_, :char(' ') | :enter | :escape) | (:asking_to_quit, :char('n')) => @screen = :working
+    (:title, :char('q')) | (:asking_to_quit, :char('y')) => @has_quit = true
+    (:paused, :char('q')) => @screen = :asking_to_quit
+    else => {}
+  }
+}
+
+// No key for the valves leaves the report, since the shift can end as one is pressed.
 fn App.press_in_report(edit self, key: Key, chosen: Size) {
   match key {
     :up | :left => @screen = :report((chosen - 1).floor_mod(@shift.records.size))
     :down | :right => @screen = :report((chosen + 1) % @shift.records.size)
-    :char('n') => self = App.new(@number % max_shift_number + 1)
-    :char('r') => self = App.new(@number)
+    :char('n') => self = App.new(@number % max_shift_number + 1, :working)
+    :char('r') => self = App.new(@number, :working)
     :char('q') => @has_quit = true
     else => {}
   }

@@ -17,8 +17,9 @@ const notice_ticks = 10 * ticks_per_second
 
 const keys: [(Str, Str)] = [
   ("←→ 1-5", "shower"),
-  ("W/S", "more/less hot"),
-  ("E/D", "more/less cold"),
+  ("W/S", "hot +/-"),
+  ("E/D", "cold +/-"),
+  ("Space", "pause"),
   ("Q", "quit"),
 ]
 
@@ -30,7 +31,7 @@ pub fn draw(edit frame: Frame, shift: Shift, selected: ShowerIndex) {
     frame.put_frame(at * stall.columns, stall_row, stall)
   }
 
-  paint.put_keys(edit frame, paint.rows - 1, keys)
+  paint.put_keys(edit frame, 1, paint.rows - 1, keys)
 }
 
 fn draw_stall(edit frame: Frame, shift: Shift, at: ShowerIndex, is_selected: Bool) {

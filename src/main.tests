@@ -15,7 +15,7 @@ test "q quits, and the terminal is put back" {
   run_as_written()
   Stdin.after(2s, "q")
   expect main() == 0 and Terminal.mode is :normal
-  expect Stdout.out.contains("Boiler")
+  expect Stdout.out.contains("Space")
 }
 
 test "Ctrl-C isn't a success" {

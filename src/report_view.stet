@@ -38,7 +38,7 @@ pub fn draw(edit frame: Frame, number: ShiftNumber, shift: Shift, chosen: Size) 
   chart_view.draw(edit chart, record.visit)
   frame.put_frame(chart_column, list_row, chart)
 
-  paint.put_keys(edit frame, paint.rows - 1, keys)
+  paint.put_keys(edit frame, 1, paint.rows - 1, keys)
 }
 
 fn draw_summary(edit frame: Frame, number: ShiftNumber, shift: Shift) {

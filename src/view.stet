@@ -5,10 +5,21 @@ import ./app { App }
 import ./floor_view
 import ./paint
 import ./report_view
+import ./title_view
 import ./water { ticks_per_second }
 
 // This runs again after every key or timer, so it changes the app only inside a handler.
 pub fn show(edit app: App) {
+  ui.with_size((columns, rows) => {
+    if columns >= paint.columns and rows >= paint.rows {
+      show_game(edit app)
+    } else {
+      ask_for_room(edit app)
+    }
+  })
+}
+
+fn show_game(edit app: App) {
   ui.intercept_keys(event => {
     :key(key, :plain) = event else return false
     app.press(key)
@@ -20,17 +31,37 @@ pub fn show(edit app: App) {
   ui.canvas((edit frame) => draw(edit frame, app))
 }
 
+// Nobody can tend showers that they can't see, so the shift waits.
+fn ask_for_room(edit app: App) {
+  ui.text("Please make the terminal at least {paint.columns} by {paint.rows}, or press Q to quit.")
+  if app.screen is :working and ui.after("pause", 0s) { app.pause() }
+  if ui.is_pressed(:char('q')) or ui.is_pressed(:char('Q')) { ui.quit() }
+}
+
 fn draw(edit frame: Frame, app: App) {
   var page = Frame.new((paint.columns, paint.rows))
   match app.screen {
+    :title => title_view.draw(edit page, app.number)
     :working => floor_view.draw(edit page, app.shift, app.selected)
+    :paused => draw_waiting(edit page, app, "Paused.", [("Space", "carry on"), ("Q", "quit")])
+    :asking_to_quit =>
+      draw_waiting(edit page, app, "Leave the shift?", [("Y", "leave"), ("Space", "carry on")])
     :report(chosen) => report_view.draw(edit page, app.number, app.shift, chosen)
   }
 
+  // Just after a resize, the frame can be smaller than the page.
   frame.put_frame(
     max(frame.columns - page.columns, 0) / 2,
     max(frame.rows - page.rows, 0) / 2,
     page,
   )
   paint.fill_background(edit frame, paint.night)
+}
+
+// The showers stay in sight, with a notice in place of the usual keys.
+fn draw_waiting(edit page: Frame, app: App, notice: Str, keys: [(Str, Str)]) {
+  floor_view.draw(edit page, app.shift, app.selected)
+  page.put(0, paint.rows - 1, " ".repeat(paint.columns), paint.plain)
+  page.put(1, paint.rows - 1, " {notice} ", paint.chosen)
+  paint.put_keys(edit page, notice.size + 5, paint.rows - 1, keys)
 }

@@ -6,7 +6,7 @@ type Game { app: App, session: ui.Session }
 
 fn Game.new(number: roster.ShiftNumber = 1) -> Game {
   var game = Game { app: App.new(number), session: ui.Session.new((80, 24)) }
-  _ = game.screen()
+  game.type_keys(" ")
   game
 }
 
@@ -16,6 +16,12 @@ fn Game.screen(edit self) -> Text {
 
 fn Game.type_keys(edit self, keys: Str) {
   @session.send_keys(keys)
+  _ = @screen()
+}
+
+// The real loop also draws as soon as the size changes.
+fn Game.resize(edit self, size: (Int, Int)) {
+  @session.resize(size)
   _ = @screen()
 }
 
@@ -123,4 +129,69 @@ test "R repeats the shift, and N goes on to the next" {
   game.type_keys(key)
   expect game.app.screen is :working and game.app.number == next
   expect game.app.shift.now == 0 and game.app.shift.bookings == roster.bookings(next)
+}
+
+test "the title says how to play, and the shift waits for Space" {
+  var game = Game { app: App.new(42), session: ui.Session.new((80, 24)) }
+  game.wait(10)
+  expect game.screen().contains("Press Space to start shift 42") and game.app.shift.now == 0
+}
+
+test "while it's paused, time stands still and the valves can't be turned" {
+  var game = Game.new()
+  game.wait(50)
+  before = game.app.shift
+  game.type_keys(each(" ", "q", " q"))
+  game.type_keys("wwe")
+  game.wait(10)
+  expect game.app.shift == before
+
+  game.type_keys(" ")
+  game.wait(1)
+  expect game.app.shift.now == 51
+}
+
+test "leaving a shift takes Q and then Y" {
+  var game = Game.new()
+  game.type_keys("yqq")
+  expect game.screen().contains("Leave the shift?") and not game.session.has_quit()
+
+  game.type_keys("y")
+  expect game.session.has_quit()
+}
+
+test "a terminal that's too small pauses the shift" {
+  var game = Game.new()
+  game.resize(each((79, 24), (80, 23)))
+  game.wait(10)
+  expect game.screen().contains("at least 80 by 24") and game.app.shift.now == 0
+
+  game.resize((120, 40))
+  expect game.screen().contains("Paused.")
+}
+
+test "a screen of any size can be drawn" (columns: u8, rows: u8) {
+  var game = Game.new()
+  game.resize((Int(columns), Int(rows)))
+  game.wait(1)
+  expect game.screen().contains("Boiler") == (columns >= 80 and rows >= 24)
+}
+
+type Step = Int where 0 <= it < 12
+
+test "whatever is pressed, every screen can be drawn" (
+  number: roster.ShiftNumber,
+  steps: List<(Step, u8)>,
+) {
+  keys = ["wwww", "ssss", "eeee", "dddd", "w", "d", left, right, down, " ", "q", "n"]
+  var game = Game.new(number)
+  for (step, ticks) in steps {
+    game.type_keys(keys[step])
+    if game.session.has_quit() { return }
+    for _ in 0..ticks {
+      if game.app.screen is :working { game.app.tick() }
+    }
+
+    expect game.screen().lines().size == 24
+  }
 }
