@@ -1,4 +1,4 @@
-// hot-water
+// hot-water [--shift NUMBER]
 //
 // Runs the game on the terminal until the player quits.
 import cli
@@ -11,7 +11,11 @@ import ./roster
 import ./view
 
 // Work a bathhouse's mixing valves, for bathers at the ends of long pipes.
-data Options is cli.Cli {}
+data Options {
+  shift: roster.ShiftNumber?,  // play this shift, and not a random one
+}
+
+Options is cli.Cli { shift as "--shift NUMBER" }
 
 // How long the program has to finish after a signal such as SIGTERM.
 const time_to_stop = 5s
@@ -32,8 +36,8 @@ fn run_on_screen(edit app: App) -> ui.Ending {
 }
 
 fn main() -> u8 {
-  _ = cli.read<Options>("hot-water") catch e { return cli.report(e) }
-  var app = App.new(Random.below(roster.max_shift_number) + 1)
+  options = cli.read<Options>("hot-water") catch e { return cli.report(e) }
+  var app = App.new(options.shift else (Random.below(roster.max_shift_number) + 1))
   ending = run_on_screen(edit app) catch e {
     return io.report(1, "hot-water: can't use the terminal: {e}")
   }

@@ -35,3 +35,24 @@ test "it says so if there's no terminal" {
   Terminal.attached = false
   expect main() == 1 and Log.lines.any(line => line.contains("can't use the terminal"))
 }
+
+test "--shift chooses the shift" {
+  run_as_written()
+  Env.arguments = ["--shift", "4321"]
+  Stdin.after(1s, "q")
+  expect main() == 0 and Stdout.out.contains("4321")
+}
+
+test "a shift that doesn't exist is refused" {
+  run_as_written()
+  Env.arguments = ["--shift", each("0", "10000", "soon")]
+  expect main() == 2 and Log.lines.any(line => line.contains("--shift"))
+}
+
+test "a whole shift runs on the clock, and ends in the report" {
+  run_as_written()
+  Env.arguments = ["--shift", "1"]
+  Stdin.after(1s, " ")
+  Stdin.after(4m, "q")
+  expect main() == 0 and Stdout.out.contains("Menace")
+}

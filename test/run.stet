@@ -1,6 +1,6 @@
 // Types into the built program, PROGRAM, on a terminal of its own, and checks what it draws.
 //
-// Keep this to starting, a key or two and quitting. Test whole screens with a ui.Session.
+// Whole screens are tested in src/view.tests.
 import exec
 import net
 import settings
@@ -25,13 +25,18 @@ fn main() {
     input_permit: exec.any_input(),
   }
 
-  // To pass arguments, write "{program} ARG" in place of `program`.
   :started(child) = exec.start(program, options) else panic("it didn't start")
   terminal = Exec.stream(child, :input) else panic("it has no terminal")
   var screen = tui.Pane.new(80, 24, 0)
-  wait_for(terminal, edit screen, "Press Space")
+  wait_for(terminal, edit screen, "Press Space to start shift")
   terminal.add(" ".bytes)
   wait_for(terminal, edit screen, "Boiler")
+  terminal.add("ww".bytes)
+  wait_for(terminal, edit screen, "H6")
+
+  // The first guest arrives, and the water that was mixed for them gets to the end of the pipe.
+  wait_for(terminal, edit screen, "standing water")
+  wait_for(terminal, edit screen, "sent 2s ago")
   terminal.add("qy".bytes)
 
   // Read to the end, since it can't end while the terminal's buffer is full.
