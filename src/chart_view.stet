@@ -15,15 +15,17 @@ const temperature_rows = 2 * rows_each_side + 1
 
 const axis_row = temperature_rows
 const valve_row = axis_row + 1
-const valve_rows = 6
-const legend_row = valve_row + valve_rows
+const notches_per_row = 4
+const valve_rows = max_notch / notches_per_row
+const legend_row = valve_row + 2 * valve_rows
 
-pub const size = (plot_left + plot_columns + 4, legend_row + 1)
+const bars = [" ", "▂", "▄", "▆", "█"]
+
+pub const size = (plot_left + plot_columns + 2, legend_row + 1)
 
 const ticks_per_label = 10 * ticks_per_second
 
 const sent_style = Style { color: :numbered(243) }
-const both_style = Style { color: :numbered(177) }
 const ideal_background: tui.Color = :numbered(22)
 
 // `step` is the difference between one row and the next.
@@ -46,24 +48,21 @@ fn Scale.point(self, temperature: Temperature?, style: Style) -> Point? {
   Point { height: above_bottom * dots_per_row / @step, style }
 }
 
-fn valve_height(notch: Notch) -> Size { notch * (valve_rows * dots_per_row - 1) / max_notch }
-
-fn valve_point(notch: Notch, style: Style) -> Point? {
-  Point { height: valve_height(notch), style }
-}
-
 pub fn draw(edit frame: Frame, visit: Visit) {
   require not visit.samples.is_empty()
 
   draw_temperatures(edit frame, visit)
   draw_time_axis(edit frame, visit.samples.size)
-  draw_valves(edit frame, visit)
 
-  frame.put(plot_left, legend_row, "── felt  ", paint.reaction_style(:content))
-  frame.append("── sent  ", sent_style)
-  frame.append("── hot  ", paint.hot)
-  frame.append("── cold  ", paint.cold)
-  frame.append("── both valves", both_style)
+  hot = visit.samples.map(sample => sample.valves.hot)
+  cold = visit.samples.map(sample => sample.valves.cold)
+  draw_valve(edit frame, valve_row, "hot", hot, paint.hot)
+  draw_valve(edit frame, valve_row + valve_rows, "cold", cold, paint.cold)
+
+  frame.put(plot_left, legend_row, "⠒⠒ felt   ", paint.reaction_style(:content))
+  frame.append("⠒⠒ sent   ", sent_style)
+  frame.append("  ", Style { background: ideal_background })
+  frame.append(" wanted   ▄▆ valve opening", paint.quiet)
 }
 
 fn draw_temperatures(edit frame: Frame, visit: Visit) {
@@ -100,27 +99,33 @@ fn draw_time_axis(edit frame: Frame, ticks: Size) {
   }
 }
 
-fn draw_valves(edit frame: Frame, visit: Visit) {
-  for row in 0..valve_rows { put_label(edit frame, valve_row + row, "", paint.quiet) }
-  put_label(edit frame, valve_row, "open", paint.quiet)
-  put_label(edit frame, valve_row + valve_rows - 1, "shut", paint.quiet)
+// A bar for each column, as tall as the valve was open.
+fn draw_valve(edit frame: Frame, top: Int, name: Str, notches: [Notch], style: Style) {
+  for row in 0..valve_rows {
+    put_label(edit frame, top + row, if row == valve_rows - 1 { name } else { "" }, style)
+  }
 
-  hot = visit.samples.map(sample => valve_point(sample.valves.hot, paint.hot))
-  cold = visit.samples.map(sample => valve_point(sample.valves.cold, paint.cold))
-  var lines = Plot.new(plot_columns, valve_rows, hot)
-  lines.merge(Plot.new(plot_columns, valve_rows, cold), both_style)
-  lines.draw(edit frame, plot_left, valve_row)
-
-  // Each line is named at its end, for a terminal that has no color.
-  last = visit.samples[visit.samples.size - 1].valves
-  (hot_row, cold_row) = (row_of_notch(last.hot), row_of_notch(last.cold))
-  right = plot_left + plot_columns
-  frame.put(right, hot_row, "H", paint.hot)
-  frame.put(if cold_row == hot_row { right + 1 } else { right }, cold_row, "C", paint.cold)
+  for column, notch in by_column(notches) {
+    for row in 0..valve_rows {
+      filled = (notch - (valve_rows - 1 - row) * notches_per_row).clamp(0, notches_per_row)
+      frame.put(plot_left + column, top + row, bars[filled], style)
+    }
+  }
 }
 
-fn row_of_notch(notch: Notch) -> Int {
-  valve_row + valve_rows - 1 - valve_height(notch) / dots_per_row
+// A column covers about a second. It shows the position that's furthest from the column before, so
+// that a quick turn and back isn't lost.
+fn by_column(notches: [Notch]) -> List<Notch> {
+  var shown = List<Notch>(), previous = notches[0]
+  for column in 0..plot_columns {
+    start = column * notches.size / plot_columns
+    end = max((column + 1) * notches.size / plot_columns, start + 1)
+    previous =
+      notches[start..end].max_by(notch => (notch - previous).abs()) else panic("it has a tick")
+    shown.push(previous)
+  }
+
+  shown
 }
 
 fn put_label(edit frame: Frame, row: Int, label: Str, style: Style) {

@@ -40,13 +40,13 @@ test "the chart sets what was felt against what was sent, and against the valves
     " 30° │        ⡇",
     " 28° │⠒⠒⠒⠒⠒⠒⠒⠒⠃",
     "     ├0s──────────────────10s─────────────────20s─────",
-    "open │                        ⡏⠉⠉⠉⠉⠉⠉⠉⠉⠉⠉⠉⠉⠉⠉⠉⠉⠉⠉⠉⠉⠉⠉⠉H",
-    "     │                        ⡇",
-    "     │                        ⡇",
-    "     │⠉⠉⠉⠉⠉⠉⠉⠉⠉⠉⠉⠉⠉⠉⠉⠉⠉⠉⠉⠉⠉⠉⠉⠉⡏⠉⠉⠉⠉⠉⠉⠉⠉⠉⠉⠉⠉⠉⠉⠉⠉⠉⠉⠉⠉⠉⠉⠉C",
-    "     │⠉⠉⠉⠉⠉⠉⠉⠉⠉⠉⠉⠉⠉⠉⠉⠉⠉⠉⠉⠉⠉⠉⠉⠉⠁",
-    "shut │",
-    "      ── felt  ── sent  ── hot  ── cold  ── both valves",
+    "     │                        ████████████████████████",
+    "     │                        ████████████████████████",
+    " hot │████████████████████████████████████████████████",
+    "     │",
+    "     │▄▄▄▄▄▄▄▄▄▄▄▄▄▄▄▄▄▄▄▄▄▄▄▄▄▄▄▄▄▄▄▄▄▄▄▄▄▄▄▄▄▄▄▄▄▄▄▄",
+    "cold │████████████████████████████████████████████████",
+    "      ⠒⠒ felt   ⠒⠒ sent      wanted   ▄▆ valve opening",
   ]
 }
 
@@ -56,4 +56,11 @@ test "any temperatures fit on the chart" (
   rest: List<Temperature>,
 ) {
   expect charted(visit_of(ideal, [first] + rest))[rows_each_side].contains("{ideal / 100}° │")
+}
+
+test "a turn that lasts one tick shows in its column" {
+  blip = each(Notch(0), Notch(7))
+  var notches = List.filled(480, Notch(6))
+  notches[255] = blip
+  expect by_column(notches)[24..27] == [6, blip, 6]
 }

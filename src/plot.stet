@@ -46,19 +46,6 @@ fn Plot.set(edit self, x: Size, y: Size, style: Style) {
   cell.style = style
 }
 
-// Adds the dots of another plot of the same size. A character has only one color, so those that
-// both lines cross get `crossing`.
-pub fn Plot.merge(edit self, other: Plot, crossing: Style) {
-  for row, line in other.lines {
-    for column, added in line {
-      if added.dots == 0 { continue }
-      edit cell = @lines[row][column]
-      cell.style = if cell.dots == 0 { added.style } else { crossing }
-      cell.dots |= added.dots
-    }
-  }
-}
-
 // Leaves the frame as it was wherever there are no dots.
 pub fn Plot.draw(self, edit frame: Frame, left: Int, top: Int) {
   for row, line in @lines {

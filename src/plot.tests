@@ -25,10 +25,3 @@ test "a spike shows among many points" {
 
   expect plotted(2, 1, heights).text() == ["⣸⣀"]
 }
-
-test "merged lines are both kept" {
-  var plot = plotted(2, 1, [0, none])
-  plot.merge(plotted(2, 1, [3, 3]), Style { bold: true })
-  expect plot.text() == ["⣉⠉"]
-  expect plot.lines[0].map(cell => cell.style.bold) == [true, false]
-}

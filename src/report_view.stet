@@ -7,7 +7,7 @@ import ./roster { ShiftNumber }
 import ./shift { Record, Shift }
 
 const list_row = 4
-const chart_column = 21
+const chart_column = 22
 
 const keys: [(Str, Str)] = [
   ("↑↓", "bather"),
@@ -31,6 +31,8 @@ pub fn draw(edit frame: Frame, number: ShiftNumber, shift: Shift, chosen: Size) 
     style = if at == chosen { paint.chosen } else { paint.plain }
     frame.put(1, list_row + at, list_entry(record.visit.bather, at == chosen), style)
   }
+
+  for row in list_row - 1..paint.rows - 1 { frame.put(chart_column - 1, row, "┃", paint.faint) }
 
   record = shift.records[chosen]
   frame.put(chart_column + 1, list_row - 1, heading(record), paint.strong)
