@@ -43,9 +43,9 @@ fn draw_stall(edit frame: Frame, shift: Shift, at: ShowerIndex, is_selected: Boo
     bather_view.draw_bather(edit frame, visit.bather, shift.now)
     sign.add(" {visit.bather.guest.name}")
   } else {
-    last = shift.records.last_where(record => record.shower == at)
-    if last is some(record) and shift.now - record.ended_at < farewell_ticks {
-      bather_view.draw_farewell(edit frame, record.visit.bather)
+    last = shift.records.find_last_where(record => record.shower == at)
+    if last is some(index) and shift.now - shift.records[index].ended_at < farewell_ticks {
+      bather_view.draw_farewell(edit frame, shift.records[index].visit.bather)
     }
 
     if shift.next_booking(at) is some(booking) and booking.due - shift.now <= notice_ticks {
