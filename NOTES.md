@@ -10,3 +10,20 @@
 4. The boiler only drains, and loses just the hot water that the showers draw.
 5. The shift always ends, and then every bather has a chart of what they really felt and where my valves really stood.
 6. Patience pays: waiting for a correction to arrive does better than answering every complaint at once, and better than doing nothing.
+
+## Other rules
+- A shift has twelve guests, and ends when the last one leaves. Its number decides who comes, when and where. Shift 9999 is followed by shift 1.
+- A guest is announced ten seconds ahead. The first always takes shower 1, which has the shortest pipe.
+- A valve has 12 notches, and stays where it was left. An empty stall draws no water, but its valves can be set for the next guest.
+- Pipes start the shift full of water at 28°. Water doesn't cool in a pipe, so a new bather first gets what was mixed for the last one.
+- The cold main is at 14°. The boiler cools from 64° to 52° as it drains, and once it's empty there's only cold water.
+- The hot main is weaker than the cold, so an arrival usually cools the other showers, and a departure warms them.
+- A change in pressure is felt at once, as portions come faster or slower. Only temperature has to travel.
+- A guest wants 33° to 43°, give or take 1.25° to 2°, and means to stay 42 to 56 seconds. They yelp at water that's more than 3° outside that range.
+- Under three portions a second, a bather soon complains of a trickle. After a second and a half with none, they're dry.
+- For their first eight seconds a bather only tests the water. They comment on it, but lose no patience, earn no tip and add no yelp to the count.
+- A bather storms out after 36 seconds of grumbling, or 18 of yelping or being dry. Comfort wins their patience back.
+- A bather tips ten cents for each second of comfort, or nothing if they storm out. The rank goes by the share of the possible tips.
+- Valves can't be turned during a pause. A terminal that's too small pauses the shift.
+- A chart's column covers about a second, and shows the valve's furthest move in that time.
+- Nothing is saved between runs.
