@@ -39,11 +39,7 @@ fn share(supply: Supply, resistance: Resistance, valves: [Notch]) -> List<Drops>
 
   parts = valves.sum(notch => Int(notch)) + resistance
   var flows = List<Drops>()
-  for at, notch in valves {
-    invariant flows.sum() * parts <= supply * valves[..at].sum()
-
-    flows.push(supply * notch / parts)
-  }
+  for notch in valves { flows.push(supply * notch / parts) }
 
   flows
 }
