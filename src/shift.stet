@@ -1,5 +1,4 @@
 // A whole shift: the row of showers, the boiler that they share, and the guests who come and go.
-import arrays
 import ./mains { Boiler }
 import ./roster { Booking, ShowerIndex, shower_count }
 import ./shower { Shower, Valve, Visit }
@@ -11,7 +10,7 @@ const pipe_lengths: [Size; shower_count] = [20, 26, 32, 38, 44]
 pub data Record { shower: ShowerIndex, visit: Visit, ended_at: Size }
 
 pub type Shift {
-  pub readonly showers: [Shower; shower_count],
+  pub readonly showers: List<Shower>,
   pub readonly boiler: Boiler,
   // How many ticks have passed.
   pub readonly now: Size = 0,
@@ -20,6 +19,7 @@ pub type Shift {
   // In the order that they ended.
   pub readonly records: List<Record> = [],
 }
+  claim @showers.size == shower_count
   claim every at in 0..shower_count { @showers[at].pipe.portions.size == pipe_lengths[at] }
 
 // The most portions that both mains together can push out of a pipe in a tick.
@@ -37,11 +37,7 @@ spec fn has_no_new_water(before: Shower, after: Shower) -> Bool {
 }
 
 pub fn Shift.new(take bookings: List<Booking>) -> Shift {
-  Shift {
-    showers: arrays.map(pipe_lengths, length => Shower.new(length)),
-    boiler: Boiler.full(),
-    bookings,
-  }
+  Shift { showers: pipe_lengths.map(length => Shower.new(length)), boiler: Boiler.full(), bookings }
 }
 
 pub fn Shift.is_over(self) -> Bool {
