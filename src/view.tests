@@ -195,3 +195,21 @@ test "whatever is pressed, every screen can be drawn" (
     expect game.screen().lines().size == 24
   }
 }
+
+test "a shift can be drawn to its end with every valve at a stop" {
+  var game = Game.new()
+  (hot, cold) = (each("s", "w"), each("d", "e"))
+  game.type_keys((hot.repeat(12) + cold.repeat(12) + right).repeat(5))
+  while game.app.screen is :working {
+    game.app.tick()
+    if game.app.shift.now % 50 == 0 { _ = game.screen() }
+  }
+
+  for _ in 0..12 {
+    expect game.screen().contains("wanted")
+    game.type_keys(down)
+  }
+
+  // Nobody pays for no water, or for water straight from one main.
+  if hot == "s" or cold == "d" { expect game.app.shift.tips() == 0 }
+}
