@@ -1,4 +1,6 @@
-import ./roster { ShiftNumber }
+import ./bather { Bather, Guest }
+import ./roster { Booking, ShiftNumber }
+import ./shower { Valve }
 
 fn Shift.wait_until(edit self, tick: Size) {
   while @now < tick { @tick() }
@@ -10,10 +12,12 @@ fn Shift.screen(self) -> Text {
   frame.text()
 }
 
+fn Shift.stall(self, at: ShowerIndex) -> List<Text> { stall_of(@screen(), at) }
+
 // What a stall shows below its shower head, leaving out the blank lines.
-fn Shift.stall(self, at: ShowerIndex) -> List<Text> {
+fn stall_of(screen: Str, at: ShowerIndex) -> List<Text> {
   var lines = List<Text>()
-  for line in @screen().lines()[stall_row + plumbing_view.head_row + 1..paint.rows - 1] {
+  for line in screen.lines()[stall_row + plumbing_view.head_row + 1..paint.rows - 1] {
     var part = ""
     for char in line.pad_end(80).char_list()[at * 16..at * 16 + 16] { part.push_char(char) }
     if not part.is_blank() { lines.push(part.trim()) }
@@ -75,4 +79,67 @@ test "a guest is announced no sooner when the bather before storms out" {
 
   shift.tick()
   expect shift.stall(0) == ["──> 1 Rufus <───", "likes it cool", "due in 10s"]
+}
+
+// The stall shows the guest's name, liking and seconds to go, in words that say they're to come.
+fn announces(stall: [Text], booking: Booking, now: Size) -> Bool {
+  Guest { name, ideal, .. } = booking.guest
+  liking = if ideal < 36_00 { "cool" } else if ideal < 41_00 { "warm" } else { "hot" }
+  seconds = (booking.due - now + 9) / 10
+  [sign, first, second] = stall.last_items(3) else return false
+  (first == "Next: {name}" and second == "{liking}, in {seconds}s")
+    or (sign.contains(name) and first == "likes it {liking}" and second == "due in {seconds}s")
+}
+
+// Nothing is drawn over the bather, or over their name.
+fn shows_whole(stall: [Text], person: Bather, now: Size) -> Bool {
+  var alone = Frame.new(stall_size)
+  bather_view.draw_bather(edit alone, person, now)
+  stall.any(line => line.contains("─") and line.contains(person.guest.name))
+    and alone.text().lines().all(line => line.is_blank() or stall.has(line.trim()))
+}
+
+// Drawing every tick is slow. This picks the ticks on each side of a change of people, and a few
+// between.
+fn Shift.is_worth_drawing(self, booked: [Booking]) -> Bool {
+  @now % 97 == 0
+    or booked.any(booking => booking.due - @now is 0 | 1 | 100 | 101)
+    or @records.any(record => record.ended_at == @now)
+    or @showers.any(shower => {
+      shower.visit is some(visit) and visit.bather.ticks_here + 1 == visit.bather.guest.stay
+    })
+}
+
+// Turning valves makes some bathers leave early.
+data Turn { shower: ShowerIndex, valve: Valve, notches: i8 }
+
+test "every guest is announced for just the ten seconds before they arrive, and hides nobody" (
+  number: ShiftNumber,
+  turns: List<Turn>,
+) {
+  booked = roster.bookings(number)
+  var shift = Shift.new(booked)
+  for turn in turns { shift.turn(turn.shower, turn.valve, turn.notches) }
+  while not shift.is_over() {
+    if shift.is_worth_drawing(booked) {
+      screen = shift.screen()
+      for booking in booked {
+        to_go = booking.due - shift.now
+        if to_go > 100 {
+          expect not screen.contains(booking.guest.name)
+        } else if to_go > 0 {
+          expect announces(stall_of(screen, booking.shower), booking, shift.now)
+        } else {
+          expect not screen.contains("Next: {booking.guest.name}")
+        }
+      }
+
+      for at, shower in shift.showers {
+        visit = shower.visit else continue
+        expect shows_whole(stall_of(screen, at), visit.bather, shift.now)
+      }
+    }
+
+    shift.tick()
+  }
 }
