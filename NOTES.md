@@ -10,10 +10,12 @@
 4. The boiler only drains, and loses just the hot water that the showers draw.
 5. The shift always ends, and then every bather has a chart of what they really felt and where my valves really stood.
 6. Patience pays: waiting for a correction to arrive does better than answering every complaint at once, and better than doing nothing.
+7. Every guest is announced from ten seconds before they arrive, or from the start of the shift, until they arrive.
 
 ## Other rules
 - A shift has twelve guests, and ends when the last one leaves. Its number decides who comes, when and where. Shift 9999 is followed by shift 1.
-- A guest is announced ten seconds ahead. The first always takes shower 1, which has the shortest pipe.
+- A guest is announced at their own stall, with their name, whether they like it cool, warm or hot, and the seconds to go. If the stall is in use, that's marked "Next", and hides nothing of the bather at 80 by 24.
+- The first guest always takes shower 1, which has the shortest pipe.
 - A valve has 12 notches, and stays where it was left. An empty stall draws no water, but its valves can be set for the next guest.
 - Pipes start the shift full of water at 28°. Water doesn't cool in a pipe, so a new bather first gets what was mixed for the last one.
 - The cold main is at 14°. The boiler cools from 64° to 52° as it drains, and once it's empty there's only cold water.

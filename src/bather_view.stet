@@ -38,9 +38,9 @@ table remarks(reaction: Reaction) -> [Str; 3] {
 
 // This is all that the player is told of a guest's ideal.
 table liking(ideal: Temperature) -> Str {
-  0..=35_99     => "likes it cool"
-  36_00..=40_99 => "likes it warm"
-  else          => "likes it hot"
+  0..=35_99     => "cool"
+  36_00..=40_99 => "warm"
+  else          => "hot"
 }
 
 pub fn draw_bather(edit frame: Frame, person: Bather, now: Size) {
@@ -102,13 +102,21 @@ fn draw_age(edit frame: Frame, portion: Portion, now: Size) {
 }
 
 fn draw_liking(edit frame: Frame, guest: Guest) {
-  paint.put_centered(edit frame, floor_row + 1, liking(guest.ideal), paint.plain)
+  paint.put_centered(edit frame, floor_row + 1, "likes it {liking(guest.ideal)}", paint.plain)
 }
 
 // A guest who's about to arrive, so that the valves can be set for them.
 pub fn draw_expected(edit frame: Frame, booking: Booking, now: Size) {
   draw_liking(edit frame, booking.guest)
   paint.put_centered(edit frame, floor_row + 2, "due in {countdown(booking.due - now)}", paint.gold)
+}
+
+// The same while the stall is in use, on two rows of their own below the bather's.
+pub fn draw_next(edit frame: Frame, booking: Booking, now: Size) {
+  Booking { guest, due, .. } = booking
+  details = "{liking(guest.ideal)}, in {countdown(due - now)}"
+  paint.put_centered(edit frame, floor_row + 3, "Next: {guest.name}", paint.gold)
+  paint.put_centered(edit frame, floor_row + 4, details, paint.gold)
 }
 
 // What a bather who has just gone thought of it.

@@ -7,11 +7,12 @@ import ./roster { ShowerIndex, shower_count }
 import ./shift { Shift }
 import ./water { ticks_per_second }
 
-const stall_row = 2
-const stall_size = (paint.columns / shower_count, 20)
+// The stalls have every row between the header and the keys.
+const stall_row = 1
+const stall_size = (paint.columns / shower_count, paint.rows - 2)
 const boiler_cells = 25
 
-// How long an empty stall shows who has just left, and who's coming.
+// How long an empty stall shows who has just left, and how long any stall shows who's coming.
 const farewell_ticks = 4 * ticks_per_second
 const notice_ticks = 10 * ticks_per_second
 
@@ -47,10 +48,14 @@ fn draw_stall(edit frame: Frame, shift: Shift, at: ShowerIndex, is_selected: Boo
     if last is some(index) and shift.now - shift.records[index].ended_at < farewell_ticks {
       bather_view.draw_farewell(edit frame, shift.records[index].visit.bather)
     }
+  }
 
-    if shift.next_booking(at) is some(booking) and booking.due - shift.now <= notice_ticks {
+  if shift.next_booking(at) is some(booking) and booking.due - shift.now <= notice_ticks {
+    if shower.visit is none {
       bather_view.draw_expected(edit frame, booking, shift.now)
       sign.add(" {booking.guest.name}")
+    } else {
+      bather_view.draw_next(edit frame, booking, shift.now)
     }
   }
 

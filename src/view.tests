@@ -151,6 +151,13 @@ test "while it's paused, time stands still and the valves can't be turned" {
   expect game.app.shift.now == 51
 }
 
+test "a pause leaves the next guest in sight" {
+  var game = Game.new(19)
+  for _ in 0..468 { game.app.tick() }
+  game.type_keys(each(" ", "q"))
+  expect game.screen().contains("Next: Rufus") and game.screen().contains("cool, in 10s")
+}
+
 test "leaving a shift takes Q and then Y" {
   var game = Game.new()
   game.type_keys("yqq")
