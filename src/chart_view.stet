@@ -1,5 +1,6 @@
 // One visit's chart: the temperatures above, and the valves below on the same time axis.
 import extra/tui { Frame, Style }
+import ./bather { Bather, Guest }
 import ./mains { Notch, max_notch }
 import ./paint
 import ./plot { Plot, Point, dots_per_row }
@@ -12,6 +13,9 @@ const plot_columns = 48
 // The bather's ideal is the middle row.
 const rows_each_side = 5
 const temperature_rows = 2 * rows_each_side + 1
+
+// The top row is 0.
+type Row = Int where 0 <= it < temperature_rows
 
 const axis_row = temperature_rows
 const valve_row = axis_row + 1
@@ -26,10 +30,16 @@ pub const size = (plot_left + plot_columns + 2, legend_row + 1)
 const ticks_per_label = 10 * ticks_per_second
 
 const sent_style = Style { color: :numbered(243) }
-const ideal_background: tui.Color = :numbered(22)
+
+// How much of a row the bather wanted.
+table Shade | background: tui.Color {
+  green     | :numbered(22)
+  dim       | :numbered(235)
+  plain     | :usual
+}
 
 // `step` is the difference between one row and the next.
-data Scale { ideal: Temperature, step: Int }
+data Scale { ideal: Temperature, step: Temperature }
 
 // The finest scale of whole degrees that has room for every temperature.
 fn Scale.fitting(visit: Visit) -> Scale {
@@ -48,6 +58,32 @@ fn Scale.point(self, temperature: Temperature?, style: Style) -> Point? {
   Point { height: above_bottom * dots_per_row / @step, style }
 }
 
+// The temperature that a row is labeled with.
+fn Scale.label(self, row: Row) -> Int { @ideal + (rows_each_side - row) * @step }
+
+// A row reaches halfway to the labels on each side of it.
+spec fn Scale.holds(self, row: Row, temperature: Int) -> Bool {
+  2 * (temperature - @label(row)).abs() <= @step
+}
+
+fn Scale.shade(self, row: Row, guest: Guest) -> Shade {
+  if @label(row) == guest.ideal { :green } else { :plain }
+}
+
+// No green row holds water that the bather would call too cold or too hot, and no plain row holds
+// a temperature that's strictly inside their range.
+pub proof fn band_is_true(scale: Scale, row: Row, person: Bather, temperature: Temperature) {
+  require scale.holds(row, temperature)
+
+  claim if scale.shade(row, person.guest) is :green and person.felt?.temperature == temperature {
+    person.reaction() is :content | :trickle
+  }
+
+  claim if scale.shade(row, person.guest) is :plain {
+    (temperature - person.guest.ideal).abs() >= person.guest.tolerance
+  }
+}
+
 pub fn draw(edit frame: Frame, visit: Visit) {
   require not visit.samples.is_empty()
 
@@ -61,14 +97,14 @@ pub fn draw(edit frame: Frame, visit: Visit) {
 
   frame.put(plot_left, legend_row, "⠒⠒ felt   ", paint.reaction_style(:content))
   frame.append("⠒⠒ sent   ", sent_style)
-  frame.append("  ", Style { background: ideal_background })
+  frame.append("  ", Style { background: Shade.green.background })
   frame.append(" wanted   ▄▆ valve opening", paint.quiet)
 }
 
 fn draw_temperatures(edit frame: Frame, visit: Visit) {
   scale = Scale.fitting(visit)
   for row in 0..temperature_rows {
-    degrees = (scale.ideal + (rows_each_side - row) * scale.step) / 1_00
+    degrees = scale.label(row) / 1_00
     put_label(
       edit frame,
       row,
@@ -83,7 +119,10 @@ fn draw_temperatures(edit frame: Frame, visit: Visit) {
   var area = Frame.new((plot_columns, temperature_rows))
   Plot.new(plot_columns, temperature_rows, sent).draw(edit area, 0, 0)
   Plot.new(plot_columns, temperature_rows, felt).draw(edit area, 0, 0)
-  paint.fill_row(edit area, rows_each_side, area.runs()[rows_each_side], ideal_background)
+  for row, runs in area.runs() {
+    paint.fill_row(edit area, row, runs, scale.shade(row, visit.bather.guest).background)
+  }
+
   frame.put_frame(plot_left, 0, area)
 }
 

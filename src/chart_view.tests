@@ -1,12 +1,13 @@
-import ./bather { Guest }
+import ./bather { Tolerance }
+import ./helpers { Look, chart_rows }
 import ./shower { Shower }
 import ./water { Water }
 
 // Sends half a portion a tick, at each of these temperatures in turn, down a pipe of 4 seconds. The
 // hot valve opens fully after 12 seconds.
-fn visit_of(ideal: Temperature, sent: [Temperature]) -> Visit {
+fn visit_of(ideal: Temperature, sent: [Temperature], tolerance: Tolerance = 1_50) -> Visit {
   var stall = Shower.new(20)
-  stall.admit(Guest { name: "Mabel", ideal, tolerance: 1_50, stay: sent.size })
+  stall.admit(Guest { name: "Mabel", ideal, tolerance, stay: sent.size })
   for tick, temperature in sent {
     if tick == 120 { stall.turn(:hot, 12) }
     stall.run(Water { drops: 500, temperature }, Water { drops: 0, temperature }, tick + 1)
@@ -56,6 +57,34 @@ test "any temperatures fit on the chart" (
   rest: List<Temperature>,
 ) {
   expect charted(visit_of(ideal, [first] + rest))[rows_each_side].contains("{ideal / 100}° │")
+}
+
+type Degrees = Int where 20 <= it <= 50
+type Quarters = Int where 1 <= it <= 16
+
+// The water sets the scale. Quarters of a degree often put an end of the range on a row's edge.
+test "each row is shaded by how much of it the bather wanted" (
+  ideal: Degrees,
+  quarters: Quarters,
+  water: Degrees,
+) {
+  var frame = Frame.new(size)
+  draw(edit frame, visit_of(ideal * 100, [water * 100], quarters * 25))
+  rows = chart_rows(frame)
+  expect rows.size == 11
+
+  (coolest, warmest) = (ideal * 100 - quarters * 25, ideal * 100 + quarters * 25)
+  half = (rows[1].degrees - rows[0].degrees) * 50
+  for row in rows {
+    var wanted = 0, is_inside = false
+    for temperature in row.degrees * 100 - half..=row.degrees * 100 + half {
+      if coolest <= temperature <= warmest { wanted += 1 }
+      if coolest < temperature < warmest { is_inside = true }
+    }
+
+    expected: Look = if wanted == 2 * half + 1 { :green } else if is_inside { :dim } else { :plain }
+    expect row.look == expected
+  }
 }
 
 test "a turn that lasts one tick shows in its column" {
