@@ -11,6 +11,7 @@
 5. The shift always ends, and then every bather has a chart of what they really felt and where my valves really stood.
 6. Patience pays: waiting for a correction to arrive does better than answering every complaint at once, and better than doing nothing.
 7. Every guest is announced from ten seconds before they arrive, or from the start of the shift, until they arrive.
+8. On a chart, no green row holds a temperature that the bather would complain of, and no plain row holds one that's strictly inside their range.
 
 ## Other rules
 - A shift has twelve guests, and ends when the last one leaves. Its number decides who comes, when and where. Shift 9999 is followed by shift 1.
@@ -27,5 +28,6 @@
 - A bather storms out after 36 seconds of grumbling, or 18 of yelping or being dry. Comfort wins their patience back.
 - A bather tips ten cents for each second of comfort, or nothing if they storm out. The rank goes by the share of the possible tips.
 - Valves can't be turned during a pause. A terminal that's too small pauses the shift.
+- A chart's row that only touches an end of the bather's range is plain. On a coarse scale, even the ideal's row can be dim.
 - A chart's column covers about a second, and shows the valve's furthest move in that time.
 - Nothing is saved between runs.

@@ -13,6 +13,10 @@ pub data Guest {
   stay: Size,
 }
 
+// The ends of the range that they're content in.
+pub fn Guest.coolest(self) -> Int { @ideal - @tolerance }
+pub fn Guest.warmest(self) -> Int { @ideal + @tolerance }
+
 // `mood` is what each tick of it does to the bather's patience.
 pub table Reaction | mood: Int | is_yelp: Bool {
   dry              | -2        | false

@@ -30,13 +30,17 @@ pub const size = (plot_left + plot_columns + 2, legend_row + 1)
 const ticks_per_label = 10 * ticks_per_second
 
 const sent_style = Style { color: :numbered(243) }
+const wanted_color: tui.Color = :numbered(22)
 
-// How much of a row the bather wanted.
-table Shade | background: tui.Color {
-  green     | :numbered(22)
-  dim       | :numbered(235)
-  plain     | :usual
+// Whether all, part or none of a row is in the bather's range. Neither 16 nor 256 colors have a
+// darker green, and the lines would be lost on a brighter one, so a dim row is stippled.
+table Shade | background: tui.Color | filler: Str {
+  green     | wanted_color          | " "
+  dim       | :numbered(235)        | "░"
+  plain     | :usual                | " "
 }
+
+fn Shade.style(self) -> Style { Style { color: wanted_color, background: @background } }
 
 // `step` is the difference between one row and the next.
 data Scale { ideal: Temperature, step: Temperature }
@@ -67,7 +71,14 @@ spec fn Scale.holds(self, row: Row, temperature: Int) -> Bool {
 }
 
 fn Scale.shade(self, row: Row, guest: Guest) -> Shade {
-  if @label(row) == guest.ideal { :green } else { :plain }
+  (bottom, top) = (@label(row) - @step / 2, @label(row) + @step / 2)
+  if guest.coolest() <= bottom and top <= guest.warmest() {
+    :green
+  } else if bottom < guest.warmest() and guest.coolest() < top {
+    :dim
+  } else {
+    :plain
+  }
 }
 
 // No green row holds water that the bather would call too cold or too hot, and no plain row holds
@@ -95,10 +106,12 @@ pub fn draw(edit frame: Frame, visit: Visit) {
   draw_valve(edit frame, valve_row, "hot", hot, paint.hot)
   draw_valve(edit frame, valve_row + valve_rows, "cold", cold, paint.cold)
 
-  frame.put(plot_left, legend_row, "⠒⠒ felt   ", paint.reaction_style(:content))
-  frame.append("⠒⠒ sent   ", sent_style)
-  frame.append("  ", Style { background: Shade.green.background })
-  frame.append(" wanted   ▄▆ valve opening", paint.quiet)
+  frame.put(plot_left, legend_row, "⠒⠒ felt  ", paint.reaction_style(:content))
+  frame.append("⠒⠒ sent  ", sent_style)
+  frame.append(Shade.green.filler.repeat(2), Shade.green.style())
+  frame.append(" wanted  ", paint.quiet)
+  frame.append(Shade.dim.filler.repeat(2), Shade.dim.style())
+  frame.append(" partly  ▄▆ valves", paint.quiet)
 }
 
 fn draw_temperatures(edit frame: Frame, visit: Visit) {
@@ -116,13 +129,15 @@ fn draw_temperatures(edit frame: Frame, visit: Visit) {
   sent = visit.samples.map(sample => scale.point(sample.sent, sent_style))
   felt =
     visit.samples.map(sample => scale.point(sample.felt, paint.reaction_style(sample.reaction)))
+  shades = List.filled_by(temperature_rows, row => scale.shade(row, visit.bather.guest))
   var area = Frame.new((plot_columns, temperature_rows))
-  Plot.new(plot_columns, temperature_rows, sent).draw(edit area, 0, 0)
-  Plot.new(plot_columns, temperature_rows, felt).draw(edit area, 0, 0)
-  for row, runs in area.runs() {
-    paint.fill_row(edit area, row, runs, scale.shade(row, visit.bather.guest).background)
+  for row, shade in shades {
+    area.put(0, row, shade.filler.repeat(plot_columns), shade.style())
   }
 
+  Plot.new(plot_columns, temperature_rows, sent).draw(edit area, 0, 0)
+  Plot.new(plot_columns, temperature_rows, felt).draw(edit area, 0, 0)
+  for row, runs in area.runs() { paint.fill_row(edit area, row, runs, shades[row].background) }
   frame.put_frame(plot_left, 0, area)
 }
 

@@ -33,9 +33,9 @@ test "the chart sets what was felt against what was sent, and against the valves
     " 46° │                        ⡖⠒⠒⠒⠒⠒⠒⠒⡖⠒⠒⠒⠒⠒⠒⠒⠒⠒⠒⠒⠒⠒⠒⠒",
     " 44° │                        ⡇       ⡇",
     " 42° │                        ⡇       ⡇",
-    " 40° │                        ⡇       ⡇",
+    " 40° │░░░░░░░░░░░░░░░░░░░░░░░░⡇░░░░░░░⡇░░░░░░░░░░░░░░░",
     " 38° │⠒⠒⠒⠒⠒⠒⠒⠒⡖⠒⠒⠒⠒⠒⠒⠒⠒⠒⠒⠒⠒⠒⠒⠒⠒⠒⠒⠒⠒⠒⠒⠒⠃",
-    " 36° │        ⡇",
+    " 36° │░░░░░░░░⡇░░░░░░░░░░░░░░░░░░░░░░░░░░░░░░░░░░░░░░░",
     " 34° │        ⡇",
     " 32° │        ⡇",
     " 30° │        ⡇",
@@ -47,7 +47,7 @@ test "the chart sets what was felt against what was sent, and against the valves
     "     │",
     "     │▄▄▄▄▄▄▄▄▄▄▄▄▄▄▄▄▄▄▄▄▄▄▄▄▄▄▄▄▄▄▄▄▄▄▄▄▄▄▄▄▄▄▄▄▄▄▄▄",
     "cold │████████████████████████████████████████████████",
-    "      ⠒⠒ felt   ⠒⠒ sent      wanted   ▄▆ valve opening",
+    "      ⠒⠒ felt  ⠒⠒ sent     wanted  ░░ partly  ▄▆ valves",
   ]
 }
 
