@@ -67,10 +67,11 @@ fn list_entry(person: Bather, is_chosen: Bool) -> Text {
 
 fn heading(record: Record) -> Text {
   person = record.visit.bather
-  wanted = "{person.guest.name} wanted {person.guest.ideal / 1_00}° in shower {record.shower + 1}"
-  match person.yelps {
-    0 => "{wanted}, and never yelped."
-    1 => "{wanted}, and yelped once."
-    else => "{wanted}, and yelped {person.yelps} times."
-  }
+  guest = person.guest
+  range = "{degrees(guest.coolest())} to {degrees(guest.warmest())}"
+  yelps = person.yelps.with_noun("yelp", "yelps")
+  "{guest.name} wanted {degrees(guest.ideal)} ({range}), shower {record.shower + 1}, {yelps}"
 }
+
+// In full, with no trailing zeros.
+fn degrees(hundredths: Int) -> Text { "{F64(hundredths) / 100.0}°" }
