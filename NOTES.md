@@ -1,7 +1,7 @@
 # Notes
 
 ## Open questions
-- SPEC.md doesn't say how much the player may see. A thermometer at the valves would make the delay harmless, so during a shift there are no numbers for temperature: only the color of the pipes, and what the bathers say. The charts give the numbers afterward.
+None.
 
 ## Rules that must always hold
 1. Water leaves each pipe in the order it entered, in whole measured portions. No portion is lost, made up or changed on the way.
@@ -12,6 +12,7 @@
 6. Patience pays: waiting for a correction to arrive does better than answering every complaint at once, and better than doing nothing.
 7. Every guest is announced from ten seconds before they arrive, or from the start of the shift, until they arrive.
 8. On a chart, no green row holds a temperature that the bather would complain of, and no plain row holds one that's strictly inside their range.
+9. No temperature is shown as a number during a shift, since a thermometer would make the delay harmless. There's only the color of the water, and what the bathers say.
 
 ## Other rules
 - A shift has twelve guests, and ends when the last one leaves. Its number decides who comes, when and where. Shift 9999 is followed by shift 1.
