@@ -1,6 +1,6 @@
 // A long pipe with a measuring cup at its inlet. The pipe is always full, so each portion that the
 // cup tips in pushes the oldest one out of the far end.
-import ./water { Portion, Temperature, Water, blend, drops_per_portion }
+import ./water { Portion, Temperature, Water, blend, drops_per_portion, mean_temperature }
 
 pub type Pipe {
   // The first is at the shower head, and the last has just left the valves.
@@ -16,6 +16,9 @@ pub type Pipe {
 // A pipe that has been standing since before the shift.
 pub fn Pipe.new(length: Size, temperature: Temperature) -> Pipe {
   require length > 0
+
+  claim result.portions.size == length and result.cup.drops == 0 and result.delivered == 0
+  claim every portion in result.portions { portion == Portion { temperature, sent_at: 0 } }
 
   Pipe {
     portions: List.filled(length, Portion { temperature, sent_at: 0 }),
@@ -39,6 +42,11 @@ pub fn Pipe.pour(edit self, inflow: Water, now: Size) -> List<Portion> {
 
   // **Whole portions.** Every drop either pushed a portion out or is waiting in the cup.
   claim result.size * drops_per_portion + @cup.drops == old @cup.drops + inflow.drops
+  claim @delivered == old @delivered + result.size
+
+  // The cup keeps its old water until it tips, and after that it holds only new water.
+  claim @cup.temperature
+    == if result.is_empty() { mean_temperature(old @cup, inflow) } else { inflow.temperature }
 
   drops = @cup.drops + inflow.drops
   count = drops / drops_per_portion
@@ -60,6 +68,9 @@ pub fn Pipe.pour(edit self, inflow: Water, now: Size) -> List<Portion> {
 // The temperature of the cup, once the inflow has filled it to a whole portion.
 fn topped_up(cup: Water, inflow: Water) -> Temperature {
   require cup.drops < drops_per_portion
+
+  spec room = drops_per_portion - cup.drops
+  claim result == (cup.heat() + room * inflow.temperature) / drops_per_portion
 
   blend(cup, Water { ..inflow, drops: drops_per_portion - cup.drops }).temperature
 }

@@ -21,6 +21,14 @@ pub data Portion {
   sent_at: Size,
 }
 
+pub spec fn Water.heat(self) -> Int { @drops * @temperature }
+
+// The temperature of two amounts together, by their weights and rounded down.
+pub spec fn mean_temperature(first: Water, second: Water) -> Int {
+  drops = first.drops + second.drops
+  if drops == 0 { first.temperature } else { (first.heat() + second.heat()) / drops }
+}
+
 // Pours two amounts together.
 pub fn blend(first: Water, second: Water) -> Water {
   require Drops.of(first.drops + second.drops) is not none
@@ -28,6 +36,11 @@ pub fn blend(first: Water, second: Water) -> Water {
   claim result.drops == first.drops + second.drops
   claim min(first.temperature, second.temperature) <= result.temperature
   claim result.temperature <= max(first.temperature, second.temperature)
+  claim result.temperature == mean_temperature(first, second)
+
+  // Mixing makes no heat, and rounding loses less than a hundredth of a degree.
+  spec lost = first.heat() + second.heat() - result.heat()
+  claim 0 <= lost < max(result.drops, 1)
 
   drops = first.drops + second.drops
   if drops == 0 { return first }
