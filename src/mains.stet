@@ -73,10 +73,19 @@ pub proof fn others_only_steal(
   claim share(supply, resistance, after)[at] <= share(supply, resistance, before)[at]
 }
 
+// What a valve at `notch` is due from the cold main, when `open` notches are open along it in all.
+pub spec fn cold_due(notch: Notch, open: Int) -> Water {
+  require notch <= open
+
+  Water { drops: cold_supply * notch / (open + cold_resistance), temperature: 14_00 }
+}
+
 // Returns the cold water that passes through each valve in a tick. It never runs out.
 pub fn draw_cold(valves: [Notch]) -> List<Water> {
   claim result.size == valves.size
   claim every flow in result { flow.drops <= cold_supply }
+  claim every at, flow in result { flow == cold_due(valves[at], valves.sum()) }
+  claim result.sum(flow => flow.drops) <= cold_supply
 
   share(cold_supply, cold_resistance, valves)
     .map(drops => Water { drops, temperature: cold_temperature })
@@ -92,14 +101,26 @@ pub fn Boiler.percent_full(self) -> Int { @drops * 100 / boiler_capacity }
 
 // The boiler cools as it drains, so valves that were right a minute ago no longer are.
 pub fn Boiler.temperature(self) -> Temperature {
+  claim result == 52_00 + 12_00 * @drops / boiler_capacity
+
   span = full_boiler_temperature - empty_boiler_temperature
   empty_boiler_temperature + span * @drops / boiler_capacity
+}
+
+// What a valve at `notch` is due from the boiler, when `open` hot notches are open in all.
+pub spec fn Boiler.hot_due(self, notch: Notch, open: Int) -> Water {
+  require notch <= open
+
+  supply = min(hot_supply, @drops)
+  Water { drops: supply * notch / (open + hot_resistance), temperature: @temperature() }
 }
 
 // Returns the hot water that passes through each valve in a tick.
 pub fn Boiler.draw(edit self, valves: [Notch]) -> List<Water> {
   claim result.size == valves.size
   claim every flow in result { flow.drops <= hot_supply }
+  claim every at, flow in result { flow == (old self).hot_due(valves[at], valves.sum()) }
+  claim result.sum(flow => flow.drops) <= hot_supply
 
   // **Only drains.** The boiler loses just what the showers get.
   claim @drops <= old @drops
