@@ -121,6 +121,13 @@ pub fn Bather.bathe(edit self, landed: [Portion]) {
   if reaction.is_yelp and counted_before != reaction { @yelps += 1 }
 }
 
+// The same bather, a tick later.
+pub spec fn Bather.bathed_in(self, landed: [Portion]) -> Bather {
+  var later = self
+  later.bathe(landed)
+  later
+}
+
 fn Bather.feel(edit self, landed: [Portion]) {
   @wetness = (@wetness + landed.size * wetness_per_portion - runoff_per_tick).clamp(0, max_wetness)
   if landed.last() is some(portion) {

@@ -26,6 +26,30 @@ pub fn Pipe.new(length: Size, temperature: Temperature) -> Pipe {
   }
 }
 
+// Every drop that has entered since the shift began.
+pub spec fn Pipe.drops_taken(self) -> Int { @delivered * drops_per_portion + @cup.drops }
+
+// This is `before`, once just that inflow has entered it. The old portions have moved up unchanged,
+// and the new ones are behind them.
+pub spec fn Pipe.has_taken(self, before: Pipe, inflow: Water, now: Size) -> Bool {
+  count = @delivered - before.delivered
+  length = before.portions.size
+  @drops_taken() == before.drops_taken() + inflow.drops
+    and count >= 0
+    and @portions.size == length
+    and @cup.temperature
+      == (if count == 0 { mean_temperature(before.cup, inflow) } else { inflow.temperature })
+    and every at, portion in @portions {
+      if at + count < length {
+        portion == before.portions[at + count]
+      } else {
+        portion.sent_at == now
+          and portion.temperature
+            == if at + count == length { topped_up(before.cup, inflow) } else { inflow.temperature }
+      }
+    }
+}
+
 // Pours water into the inlet, and returns the portions that leave the far end, oldest first.
 pub fn Pipe.pour(edit self, inflow: Water, now: Size) -> List<Portion> {
   spec length = (old @portions).size
@@ -47,6 +71,9 @@ pub fn Pipe.pour(edit self, inflow: Water, now: Size) -> List<Portion> {
   // The cup keeps its old water until it tips, and after that it holds only new water.
   claim @cup.temperature
     == if result.is_empty() { mean_temperature(old @cup, inflow) } else { inflow.temperature }
+
+  // Callers pass this on.
+  claim @has_taken(old self, inflow, now)
 
   drops = @cup.drops + inflow.drops
   count = drops / drops_per_portion

@@ -21,6 +21,18 @@ pub data Sample {
 pub type Visit { pub readonly bather: Bather, pub readonly samples: List<Sample> }
   claim @samples.size == @bather.ticks_here
 
+// The visit has gained one sample since `before`. That holds where the valves stood, what they
+// sent, what the bather felt and how they took it.
+pub spec fn Visit.extends(self, before: Visit, valves: Valves, sent: Water) -> Bool {
+  @samples.last() is some(sample)
+    and @samples == before.samples + [sample]
+    and @bather.guest == before.bather.guest
+    and sample.valves == valves
+    and (if sent.drops == 0 { sample.sent is none } else { sample.sent == sent.temperature })
+    and sample.felt == @bather.felt?.temperature
+    and sample.reaction == @bather.reaction()
+}
+
 const first_valves = Valves { hot: 4, cold: 6 }
 const standing_temperature = 28_00
 
@@ -92,17 +104,22 @@ pub fn Shower.run(edit self, hot: Water, cold: Water, now: Size) {
   claim @pipe.portions.size == waiting.size
   claim if pushed <= waiting.size { @pipe.portions[..waiting.size - pushed] == waiting[pushed..] }
 
+  // **All of it.** The pipe takes the two amounts, mixed.
+  claim @pipe.has_taken(old @pipe, blend(hot, cold), now)
+
   // **Only what has reached them.** The bather feels the last portion that was pushed out of the
   // far end, whatever is going in at the valves.
   claim if pushed == 0 { @felt() == old @felt() or @felt() is none }
   claim if 0 < pushed <= waiting.size and @visit is not none { @felt() == waiting[pushed - 1] }
 
-  // **A true record.** The visit gains one sample, of what was felt and where the valves stood.
+  // Their wetness, patience and tip go by those portions too, and by nothing else.
+  claim if pushed <= waiting.size and old @visit is some(before) and @visit is some(after) {
+    after.bather == before.bather.bathed_in(waiting[..pushed])
+  }
+
+  // **A true record.**
   claim if old @visit is some(before) and @visit is some(after) {
-    after.samples.last() is some(sample)
-      and after.samples == before.samples + [sample]
-      and sample.valves == @valves
-      and sample.felt == after.bather.felt?.temperature
+    after.extends(before, @valves, blend(hot, cold))
   }
 
   mixture = blend(hot, cold)
