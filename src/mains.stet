@@ -73,18 +73,17 @@ pub proof fn others_only_steal(
   claim share(supply, resistance, after)[at] <= share(supply, resistance, before)[at]
 }
 
-// What a valve at `notch` is due from the cold main, when `open` notches are open along it in all.
-pub spec fn cold_due(notch: Notch, open: Int) -> Water {
-  require notch <= open
-
-  Water { drops: cold_supply * notch / (open + cold_resistance), temperature: 14_00 }
+// What each valve is due from the cold main in a tick.
+pub spec fn cold_shares(valves: [Notch]) -> [Water] {
+  parts = valves.sum() + cold_resistance
+  valves.map(notch => Water { drops: cold_supply * notch / parts, temperature: 14_00 })
 }
 
 // Returns the cold water that passes through each valve in a tick. It never runs out.
 pub fn draw_cold(valves: [Notch]) -> List<Water> {
   claim result.size == valves.size
   claim every flow in result { flow.drops <= cold_supply }
-  claim every at, flow in result { flow == cold_due(valves[at], valves.sum()) }
+  claim result == cold_shares(valves)
   claim result.sum(flow => flow.drops) <= cold_supply
 
   share(cold_supply, cold_resistance, valves)
@@ -107,19 +106,17 @@ pub fn Boiler.temperature(self) -> Temperature {
   empty_boiler_temperature + span * @drops / boiler_capacity
 }
 
-// What a valve at `notch` is due from the boiler, when `open` hot notches are open in all.
-pub spec fn Boiler.hot_due(self, notch: Notch, open: Int) -> Water {
-  require notch <= open
-
-  supply = min(hot_supply, @drops)
-  Water { drops: supply * notch / (open + hot_resistance), temperature: @temperature() }
+// What each valve is due from the boiler in a tick.
+pub spec fn Boiler.hot_shares(self, valves: [Notch]) -> [Water] {
+  (supply, parts) = (min(hot_supply, @drops), valves.sum() + hot_resistance)
+  valves.map(notch => Water { drops: supply * notch / parts, temperature: @temperature() })
 }
 
 // Returns the hot water that passes through each valve in a tick.
 pub fn Boiler.draw(edit self, valves: [Notch]) -> List<Water> {
   claim result.size == valves.size
   claim every flow in result { flow.drops <= hot_supply }
-  claim every at, flow in result { flow == (old self).hot_due(valves[at], valves.sum()) }
+  claim result == (old self).hot_shares(valves)
   claim result.sum(flow => flow.drops) <= hot_supply
 
   // **Only drains.** The boiler loses just what the showers get.
@@ -130,4 +127,17 @@ pub fn Boiler.draw(edit self, valves: [Notch]) -> List<Water> {
   flows = share(min(hot_supply, @drops), hot_resistance, valves)
   @drops -= flows.sum()
   flows.map(drops => Water { drops, temperature })
+}
+
+// At both real mains, a shut valve gets nothing, and opening other valves never gives this one
+// more.
+pub proof fn shares_are_fair(boiler: Boiler, before: [Notch], after: [Notch], at: Size) {
+  require at < before.size and at < after.size
+  require before[at] == after[at] and before.sum() <= after.sum()
+
+  claim boiler.hot_shares(after)[at].drops <= boiler.hot_shares(before)[at].drops
+  claim cold_shares(after)[at].drops <= cold_shares(before)[at].drops
+  claim if before[at] == 0 {
+    boiler.hot_shares(before)[at].drops == 0 and cold_shares(before)[at].drops == 0
+  }
 }

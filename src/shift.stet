@@ -1,7 +1,9 @@
 // A whole shift: the row of showers, the boiler that they share, and the guests who come and go.
-import ./mains { Boiler }
+import ./bather { Guest }
+import ./mains { Boiler, Notch }
 import ./roster { Booking, ShowerIndex, shower_count }
 import ./shower { Shower, Valve, Visit }
+import ./water { Water, blend }
 
 // In portions.
 const pipe_lengths: [Size; shower_count] = [20, 26, 32, 38, 44]
@@ -36,6 +38,41 @@ spec fn has_no_new_water(before: Shower, after: Shower) -> Bool {
   after.pipe == before.pipe and (after.felt() is none or after.felt() == before.felt())
 }
 
+// The guest who takes this stall at tick `now`, if it's empty and its next guest is due.
+spec fn Shift.arrival(self, at: ShowerIndex, now: Int) -> Guest? {
+  booking = try @bookings.first_where(each => each.shower == at)
+  if @showers[at].visit is none and booking.due <= now { booking.guest } else { none }
+}
+
+spec fn Shift.is_used_next(self, at: ShowerIndex) -> Bool {
+  @showers[at].visit is not none or @arrival(at, @now + 1) is not none
+}
+
+// What each shower is due in the next tick. An empty stall's valves count as shut.
+spec fn Shift.hot_shares(self) -> [Water] {
+  notches = range_list(0, shower_count)
+    .map(at => if @is_used_next(at) { @showers[at].valves.hot } else { Notch(0) })
+  @boiler.hot_shares(notches)
+}
+
+spec fn Shift.cold_shares(self) -> [Water] {
+  notches = range_list(0, shower_count)
+    .map(at => if @is_used_next(at) { @showers[at].valves.cold } else { Notch(0) })
+  mains.cold_shares(notches)
+}
+
+spec fn Shift.drops_piped(self) -> Int { @showers.sum(shower => shower.pipe.drops_taken()) }
+
+// Each pipe has taken its own share of each main, and the boiler has lost just the hot shares.
+spec fn Shift.has_shared_water(self, before: Shift, hot: [Water], cold: [Water]) -> Bool {
+  hot.size == shower_count
+    and cold.size == shower_count
+    and @boiler.drops == before.boiler.drops - hot.sum(flow => flow.drops)
+    and every at in 0..shower_count {
+      @showers[at].pipe.has_taken(before.showers[at].pipe, blend(hot[at], cold[at]), @now)
+    }
+}
+
 pub fn Shift.new(take bookings: List<Booking>) -> Shift {
   Shift { showers: pipe_lengths.map(length => Shower.new(length)), boiler: Boiler.full(), bookings }
 }
@@ -63,9 +100,34 @@ pub fn Shift.turn(edit self, shower: ShowerIndex, valve: Valve, notches: i8) {
 pub fn Shift.tick(edit self) {
   claim @boiler.drops <= old @boiler.drops
   claim every at in 0..shower_count { feels_only_what_arrived((old @showers)[at], @showers[at]) }
+  claim @now == old @now + 1
+  claim every at in 0..shower_count { @showers[at].valves == (old @showers)[at].valves }
+
+  // **Shared.**
+  claim @has_shared_water(old self, (old self).hot_shares(), (old self).cold_shares())
+
+  // Whatever the shares are, no water vanishes between the boiler and the pipes, and an empty stall
+  // wastes none.
+  spec from_cold_main = (old self).cold_shares().sum(flow => flow.drops)
+  claim @boiler.drops + @drops_piped()
+    == old @boiler.drops + (old self).drops_piped() + from_cold_main
+  claim every at in 0..shower_count {
+    if not (old self).is_used_next(at) {
+      @showers[at].pipe.drops_taken() == (old @showers)[at].pipe.drops_taken()
+    }
+  }
 
   @now += 1
   @admit_guests()
+  prove every at in 0..shower_count {
+    (@showers[at].visit is not none) == (old self).is_used_next(at)
+      and @showers[at].valves == (old @showers)[at].valves
+  }
+
+  prove @boiler.hot_shares(@showers.map(shower => shower.open_valves().hot))
+    == (old self).hot_shares()
+  prove mains.cold_shares(@showers.map(shower => shower.open_valves().cold))
+    == (old self).cold_shares()
   @run_water()
   @see_out_guests()
 }
@@ -73,8 +135,19 @@ pub fn Shift.tick(edit self) {
 fn Shift.admit_guests(edit self) {
   claim @boiler == old @boiler
   claim every at in 0..shower_count { has_no_new_water((old @showers)[at], @showers[at]) }
+  claim @now == old @now
+  claim every at in 0..shower_count {
+    (@showers[at].visit is not none)
+        == ((old @showers)[at].visit is not none or (old self).arrival(at, @now) is not none)
+      and @showers[at].valves == (old @showers)[at].valves
+  }
 
   for at, edit shower in @showers {
+    invariant every later in at..shower_count {
+      @bookings.first_where(each => each.shower == later)
+        == (old @bookings).first_where(each => each.shower == later)
+    }
+
     next = @bookings.find_where(booking => booking.shower == at) else continue
     if shower.visit is none and @bookings[next].due <= @now {
       shower.admit(@bookings.remove(next).guest)
@@ -85,6 +158,12 @@ fn Shift.admit_guests(edit self) {
 fn Shift.run_water(edit self) {
   claim @boiler.drops <= old @boiler.drops
   claim every at in 0..shower_count { feels_only_what_arrived((old @showers)[at], @showers[at]) }
+  claim @has_shared_water(
+    old self,
+    (old @boiler).hot_shares((old @showers).map(shower => shower.open_valves().hot)),
+    mains.cold_shares((old @showers).map(shower => shower.open_valves().cold)),
+  )
+  claim @now == old @now
 
   hot = @boiler.draw(@showers.map(shower => shower.open_valves().hot))
   cold = mains.draw_cold(@showers.map(shower => shower.open_valves().cold))
