@@ -44,8 +44,23 @@ spec fn Shift.arrival(self, at: ShowerIndex, now: Int) -> Guest? {
   if @showers[at].visit is none and booking.due <= now { booking.guest } else { none }
 }
 
-spec fn Shift.is_used_next(self, at: ShowerIndex) -> Bool {
-  @showers[at].visit is not none or @arrival(at, @now + 1) is not none
+// The visit that's going on in a stall at tick `now`, once any guest who's due has stepped in.
+spec fn Shift.visit_at(self, at: ShowerIndex, now: Int) -> Visit? {
+  if @arrival(at, now) is some(guest) { Visit.beginning(guest) } else { @showers[at].visit }
+}
+
+spec fn Shift.is_used_next(self, at: ShowerIndex) -> Bool { @visit_at(at, @now + 1) is not none }
+
+// The stall holds this visit if it's still going on. If it's over, it has been recorded since
+// `before`.
+spec fn Shift.has_kept(self, before: Shift, at: ShowerIndex, visit: Visit) -> Bool {
+  if visit.bather.is_done() {
+    @showers[at].visit is none and any index in before.records.size..@records.size {
+      @records[index] == Record { shower: at, visit, ended_at: @now }
+    }
+  } else {
+    @showers[at].visit == visit
+  }
 }
 
 // What each shower is due in the next tick. An empty stall's valves count as shut.
@@ -61,6 +76,10 @@ spec fn Shift.cold_shares(self) -> [Water] {
   mains.cold_shares(notches)
 }
 
+spec fn Shift.mixture_due(self, at: ShowerIndex) -> Water {
+  blend(@hot_shares()[at], @cold_shares()[at])
+}
+
 spec fn Shift.drops_piped(self) -> Int { @showers.sum(shower => shower.pipe.drops_taken()) }
 
 // Each pipe has taken its own share of each main, and the boiler has lost just the hot shares.
@@ -71,6 +90,17 @@ spec fn Shift.has_shared_water(self, before: Shift, hot: [Water], cold: [Water])
     and every at in 0..shower_count {
       @showers[at].pipe.has_taken(before.showers[at].pipe, blend(hot[at], cold[at]), @now)
     }
+}
+
+proof fn shares_add_up(before: Shift, after: Shift, hot: [Water], cold: [Water]) {
+  require hot.size == shower_count and cold.size == shower_count
+  require every at in 0..shower_count {
+    after.showers[at].pipe.drops_taken()
+      == before.showers[at].pipe.drops_taken() + hot[at].drops + cold[at].drops
+  }
+
+  claim after.drops_piped()
+    == before.drops_piped() + hot.sum(flow => flow.drops) + cold.sum(flow => flow.drops)
 }
 
 pub fn Shift.new(take bookings: List<Booking>) -> Shift {
@@ -117,19 +147,39 @@ pub fn Shift.tick(edit self) {
     }
   }
 
-  @now += 1
-  @admit_guests()
-  prove every at in 0..shower_count {
-    (@showers[at].visit is not none) == (old self).is_used_next(at)
-      and @showers[at].valves == (old @showers)[at].valves
+  // **A true record.** Each visit goes on by a tick, and is recorded just when it's over.
+  claim (old @records).is_prefix_of(@records)
+  claim every at in 0..shower_count {
+    if (old self).visit_at(at, @now) is some(earlier) {
+      shower = (old @showers)[at]
+      any later: Visit {
+        later.follows(earlier, shower.pipe, shower.valves, (old self).mixture_due(at))
+          and @has_kept(old self, at, later)
+      }
+    } else {
+      @showers[at].visit is none
+    }
   }
 
+  @now += 1
+  @admit_guests()
   prove @boiler.hot_shares(@showers.map(shower => shower.open_valves().hot))
     == (old self).hot_shares()
   prove mains.cold_shares(@showers.map(shower => shower.open_valves().cold))
     == (old self).cold_shares()
   @run_water()
+  spec bathed = @showers
   @see_out_guests()
+  prove @has_shared_water(old self, (old self).hot_shares(), (old self).cold_shares())
+  proof shares_add_up(old self, self, (old self).hot_shares(), (old self).cold_shares())
+  prove every at in 0..shower_count {
+    if (old self).visit_at(at, @now) is some(earlier) {
+      shower = (old @showers)[at]
+      bathed[at].visit is some(later)
+        and later.follows(earlier, shower.pipe, shower.valves, (old self).mixture_due(at))
+        and @has_kept(old self, at, later)
+    }
+  }
 }
 
 fn Shift.admit_guests(edit self) {
@@ -137,8 +187,7 @@ fn Shift.admit_guests(edit self) {
   claim every at in 0..shower_count { has_no_new_water((old @showers)[at], @showers[at]) }
   claim @now == old @now
   claim every at in 0..shower_count {
-    (@showers[at].visit is not none)
-        == ((old @showers)[at].visit is not none or (old self).arrival(at, @now) is not none)
+    @showers[at].visit == (old self).visit_at(at, @now)
       and @showers[at].valves == (old @showers)[at].valves
   }
 
@@ -156,13 +205,22 @@ fn Shift.admit_guests(edit self) {
 }
 
 fn Shift.run_water(edit self) {
+  spec hot_due = (old @boiler).hot_shares((old @showers).map(shower => shower.open_valves().hot))
+  spec cold_due = mains.cold_shares((old @showers).map(shower => shower.open_valves().cold))
+
   claim @boiler.drops <= old @boiler.drops
   claim every at in 0..shower_count { feels_only_what_arrived((old @showers)[at], @showers[at]) }
-  claim @has_shared_water(
-    old self,
-    (old @boiler).hot_shares((old @showers).map(shower => shower.open_valves().hot)),
-    mains.cold_shares((old @showers).map(shower => shower.open_valves().cold)),
-  )
+  claim @has_shared_water(old self, hot_due, cold_due)
+  claim every at in 0..shower_count {
+    shower = (old @showers)[at]
+    if shower.visit is some(earlier) {
+      @showers[at].visit is some(later)
+        and later.follows(earlier, shower.pipe, shower.valves, blend(hot_due[at], cold_due[at]))
+    } else {
+      @showers[at].visit is none
+    }
+  }
+
   claim @now == old @now
 
   hot = @boiler.draw(@showers.map(shower => shower.open_valves().hot))
@@ -173,6 +231,14 @@ fn Shift.run_water(edit self) {
 fn Shift.see_out_guests(edit self) {
   claim @boiler == old @boiler
   claim every at in 0..shower_count { has_no_new_water((old @showers)[at], @showers[at]) }
+  claim (old @records).is_prefix_of(@records)
+  claim every at in 0..shower_count {
+    if (old @showers)[at].visit is some(visit) {
+      @has_kept(old self, at, visit)
+    } else {
+      @showers[at].visit is none
+    }
+  }
 
   for at, edit shower in @showers {
     if shower.see_out() is some(visit) {

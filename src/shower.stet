@@ -21,6 +21,11 @@ pub data Sample {
 pub type Visit { pub readonly bather: Bather, pub readonly samples: List<Sample> }
   claim @samples.size == @bather.ticks_here
 
+// Nothing has reached the guest yet.
+pub spec fn Visit.beginning(guest: Guest) -> Visit {
+  Visit { bather: Bather.new(guest), samples: [] }
+}
+
 // The visit has gained one sample since `before`. That holds where the valves stood, what they
 // sent, what the bather felt and how they took it.
 pub spec fn Visit.extends(self, before: Visit, valves: Valves, sent: Water) -> Bool {
@@ -31,6 +36,14 @@ pub spec fn Visit.extends(self, before: Visit, valves: Valves, sent: Water) -> B
     and (if sent.drops == 0 { sample.sent is none } else { sample.sent == sent.temperature })
     and sample.felt == @bather.felt?.temperature
     and sample.reaction == @bather.reaction()
+}
+
+// The same, and the bather has had just the portions that this water pushes out of `pipe`.
+pub spec fn Visit.follows(self, before: Visit, pipe: Pipe, valves: Valves, sent: Water) -> Bool {
+  pushed = (pipe.cup.drops + sent.drops) / drops_per_portion
+  @extends(before, valves, sent)
+    and pushed <= pipe.portions.size
+    and @bather == before.bather.bathed_in(pipe.portions[..pushed])
 }
 
 const first_valves = Valves { hot: 4, cold: 6 }
@@ -114,7 +127,7 @@ pub fn Shower.run(edit self, hot: Water, cold: Water, now: Size) {
 
   // Their wetness, patience and tip go by those portions too, and by nothing else.
   claim if pushed <= waiting.size and old @visit is some(before) and @visit is some(after) {
-    after.bather == before.bather.bathed_in(waiting[..pushed])
+    after.follows(before, old @pipe, @valves, blend(hot, cold))
   }
 
   // **A true record.**
