@@ -1,4 +1,6 @@
 // A whole shift: the row of showers, the boiler that they share, and the guests who come and go.
+part proofs/shift
+
 import ./bather { Guest }
 import ./mains { Boiler, Notch }
 import ./roster { Booking, ShowerIndex, shower_count }
@@ -92,22 +94,51 @@ spec fn Shift.has_shared_water(self, before: Shift, hot: [Water], cold: [Water])
     }
 }
 
-proof fn shares_add_up(before: Shift, after: Shift, hot: [Water], cold: [Water]) {
-  require hot.size == shower_count and cold.size == shower_count
-  require every at in 0..shower_count {
-    after.showers[at].pipe.drops_taken()
-      == before.showers[at].pipe.drops_taken() + hot[at].drops + cold[at].drops
-  }
+// How many times this guest is to come to this stall, is in it, or has a record from it.
+pub spec fn Shift.places_of(self, guest: Guest, at: ShowerIndex) -> Int {
+  @bookings.count(booking => booking.guest == guest and booking.shower == at)
+    + (if @showers[at].visit?.bather.guest == guest { 1 } else { 0 })
+    + @records.count(record => record.visit.bather.guest == guest and record.shower == at)
+}
 
-  claim after.drops_piped()
-    == before.drops_piped() + hot.sum(flow => flow.drops) + cold.sum(flow => flow.drops)
+pub spec fn Shift.has_same_guests(self, before: Shift) -> Bool {
+  every guest: Guest {
+    every at in 0..shower_count { @places_of(guest, at) == before.places_of(guest, at) }
+  }
+}
+
+// The shift is over in at most this many ticks, whatever is done at the valves.
+pub spec fn Shift.ticks_left(self) -> Int {
+  claim result >= 0
+
+  ticks_booked(@bookings, @now) + @showers.sum(shower => shower.ticks_left())
+}
+
+spec fn ticks_booked(bookings: [Booking], now: Int) -> Int {
+  claim result >= bookings.size
+
+  bookings.sum(booking => max(booking.due - now, 0) + booking.guest.stay + 1)
 }
 
 pub fn Shift.new(take bookings: List<Booking>) -> Shift {
+  claim result.bookings == bookings and result.records.is_empty() and result.now == 0
+  claim every shower in result.showers { shower.visit is none }
+
   Shift { showers: pipe_lengths.map(length => Shower.new(length)), boiler: Boiler.full(), bookings }
 }
 
 pub fn Shift.is_over(self) -> Bool {
+  // It's over just when nothing is left to wait for, and by then every guest has their record.
+  claim result == (@ticks_left() == 0)
+  claim every guest: Guest {
+    every at in 0..shower_count {
+      if result {
+        @places_of(guest, at)
+          == @records.count(record => record.visit.bather.guest == guest and record.shower == at)
+      }
+    }
+  }
+
   @bookings.is_empty() and @showers.all(shower => shower.visit is none)
 }
 
@@ -123,6 +154,9 @@ pub fn Shift.turn(edit self, shower: ShowerIndex, valve: Valve, notches: i8) {
   claim every at in 0..shower_count {
     @showers[at].pipe == (old @showers)[at].pipe and @showers[at].visit == (old @showers)[at].visit
   }
+
+  claim @ticks_left() == (old self).ticks_left() and @has_same_guests(old self)
+  claim @records == old @records and @bookings == old @bookings and @now == old @now
 
   @showers[shower].turn(valve, notches)
 }
@@ -161,8 +195,14 @@ pub fn Shift.tick(edit self) {
     }
   }
 
+  // **It ends, with everyone.**
+  claim @ticks_left() < (old self).ticks_left() or @ticks_left() == 0
+  claim @has_same_guests(old self)
+
   @now += 1
   @admit_guests()
+  spec admitted = self
+  proof waiting_shortens(old self)
   prove @boiler.hot_shares(@showers.map(shower => shower.open_valves().hot))
     == (old self).hot_shares()
   prove mains.cold_shares(@showers.map(shower => shower.open_valves().cold))
@@ -171,7 +211,8 @@ pub fn Shift.tick(edit self) {
   spec bathed = @showers
   @see_out_guests()
   prove @has_shared_water(old self, (old self).hot_shares(), (old self).cold_shares())
-  proof shares_add_up(old self, self, (old self).hot_shares(), (old self).cold_shares())
+  proof bathing_shortens(admitted, self)
+  proof shares_add_up(old self, self)
   prove every at in 0..shower_count {
     if (old self).visit_at(at, @now) is some(earlier) {
       shower = (old @showers)[at]
@@ -190,6 +231,9 @@ fn Shift.admit_guests(edit self) {
     @showers[at].visit == (old self).visit_at(at, @now)
       and @showers[at].valves == (old @showers)[at].valves
   }
+
+  claim @has_same_guests(old self)
+  claim @ticks_left() <= (old self).ticks_left()
 
   for at, edit shower in @showers {
     invariant every later in at..shower_count {
@@ -239,6 +283,8 @@ fn Shift.see_out_guests(edit self) {
       @showers[at].visit is none
     }
   }
+
+  claim @has_same_guests(old self)
 
   for at, edit shower in @showers {
     if shower.see_out() is some(visit) {

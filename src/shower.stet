@@ -97,6 +97,12 @@ pub spec fn Shower.felt(self) -> Portion? {
   if @visit is some(visit) { visit.bather.felt } else { none }
 }
 
+// The stall is empty in at most this many ticks.
+pub spec fn Shower.ticks_left(self) -> Int {
+  visit = @visit else return 0
+  max(visit.bather.guest.stay - visit.bather.ticks_here, 0) + 1
+}
+
 pub fn Shower.admit(edit self, take guest: Guest) {
   require @visit is none
 
