@@ -58,9 +58,12 @@ pub type Bather {
   pub readonly content_ticks: Size = 0,
   pub readonly yelps: Size = 0,
 }
+  claim @patience <= max_patience
+  claim @content_ticks <= max(@ticks_here - testing_ticks, 0)
 
 pub fn Bather.new(take guest: Guest) -> Bather {
   claim result.felt is none
+  claim result.guest == guest and result.ticks_here == 0
 
   Bather { guest }
 }
@@ -90,6 +93,14 @@ pub fn Bather.reaction(self) -> Reaction {
     if result is :scalded | :too_warm { portion.temperature > @guest.ideal }
   }
 
+  // They complain of the temperature only outside their range, and are content only inside it.
+  // They yelp just when it's more than 3° outside.
+  claim if @felt is some(portion) {
+    outside = max(@guest.coolest() - portion.temperature, portion.temperature - @guest.warmest())
+    result.is_yelp == (outside > 3_00)
+      and (result is :trickle or (result is :content) == (outside <= 0))
+  }
+
   portion = @felt else return :dry
   excess = portion.temperature - @guest.ideal
   if excess.abs() > @guest.tolerance + yelp_margin {
@@ -109,6 +120,18 @@ pub fn Bather.bathe(edit self, landed: [Portion]) {
   claim if landed.is_empty() { @felt == old @felt or @felt is none } else { @felt == landed.last() }
 
   claim @ticks_here == old @ticks_here + 1 and @guest == old @guest
+
+  // Nothing counts for eight seconds. After that, only comfort earns a tip or wins patience back,
+  // and anything else wears it down.
+  spec counts = old @ticks_here >= 8 * ticks_per_second
+  claim if not counts { @patience == old @patience and @yelps == old @yelps }
+  claim @content_ticks
+    == old @content_ticks + if counts and @reaction() is :content { 1 } else { 0 }
+  claim if counts and @reaction() is :content {
+    @patience > old @patience or @patience == max_patience
+  }
+
+  claim if counts and @reaction() is not :content { @patience < old @patience or @patience == 0 }
 
   counted_before = if @is_testing() { none } else { some(@reaction()) }
   @feel(landed)

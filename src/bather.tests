@@ -87,3 +87,30 @@ test "comfort wins their patience back" {
   bather.soak(38_00, 50)
   expect bather.patience == max_patience
 }
+
+test "a bather stands 36 seconds of grumbling, or 18 of yelping" {
+  (temperature, gap, ticks) =
+    each((35_00, 1, 360), (41_00, 1, 360), (38_00, 4, 360), (14_00, 1, 180), (60_00, 1, 180))
+  var bather = newcomer()
+  bather.soak(temperature, testing_ticks, gap)
+  var late = copy bather
+  bather.soak(temperature, ticks - 1, gap)
+  late.soak(temperature, ticks, gap)
+  expect not bather.has_stormed_out() and late.has_stormed_out()
+}
+
+test "a bather stands 18 seconds of being dry" {
+  var bather = newcomer()
+  while not bather.is_done() { bather.bathe([]) }
+  expect bather.has_stormed_out() and bather.ticks_here == 80 + 180 and bather.yelps == 0
+}
+
+test "the last portion runs off after a second and a half" {
+  var bather = stepped_in(), ticks = 0
+  while bather.felt is not none {
+    bather.bathe([])
+    ticks += 1
+  }
+
+  expect ticks == 15
+}
