@@ -20,6 +20,10 @@ pub fn App.new(number: ShiftNumber, screen: Screen = :title) -> App {
 pub fn App.tick(edit self) {
   require @screen is :working
 
+  // The report comes up just when the shift is over.
+  claim @shift == (old @shift).ticked()
+  claim @screen == if @shift.is_over() { Screen.report(0) } else { Screen.working }
+
   @shift.tick()
   if @shift.is_over() { @screen = :report(0) }
 }
@@ -27,10 +31,20 @@ pub fn App.tick(edit self) {
 pub fn App.pause(edit self) {
   require @screen is :working
 
+  claim @shift == old @shift
+
   @screen = :paused
 }
 
 pub fn App.press(edit self, key: Key) {
+  // Until the report, no key touches the water or a bather, or cuts the shift short. Unless the
+  // clock is running, none turns a valve either.
+  claim if old @screen is not :report(_) {
+    @shift.is_same_moment(old @shift) and @screen is not :report(_)
+  }
+
+  claim if old @screen is :title | :paused | :asking_to_quit { @shift == old @shift }
+
   lower: Key = if key is :char(char) { :char(char.lower_ascii()) } else { key }
   match @screen {
     :working => @press_at_work(lower)

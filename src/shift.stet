@@ -120,6 +120,25 @@ spec fn ticks_booked(bookings: [Booking], now: Int) -> Int {
   bookings.sum(booking => max(booking.due - now, 0) + booking.guest.stay + 1)
 }
 
+// The same shift, a tick later.
+pub spec fn Shift.ticked(self) -> Shift {
+  var later = self
+  later.tick()
+  later
+}
+
+// No time has passed since `before`, and nothing but the valves can have moved.
+pub spec fn Shift.is_same_moment(self, before: Shift) -> Bool {
+  @now == before.now
+    and @boiler == before.boiler
+    and @bookings == before.bookings
+    and @records == before.records
+    and every at in 0..shower_count {
+      @showers[at].pipe == before.showers[at].pipe
+        and @showers[at].visit == before.showers[at].visit
+    }
+}
+
 pub fn Shift.new(take bookings: List<Booking>) -> Shift {
   claim result.bookings == bookings and result.records.is_empty() and result.now == 0
   claim every shower in result.showers { shower.visit is none }
@@ -157,6 +176,8 @@ pub fn Shift.turn(edit self, shower: ShowerIndex, valve: Valve, notches: i8) {
 
   claim @ticks_left() == (old self).ticks_left() and @has_same_guests(old self)
   claim @records == old @records and @bookings == old @bookings and @now == old @now
+  claim @showers[shower].valves.has_turned((old @showers)[shower].valves, valve, notches)
+  claim every at in 0..shower_count { at == shower or @showers[at] == (old @showers)[at] }
 
   @showers[shower].turn(valve, notches)
 }

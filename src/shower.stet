@@ -8,6 +8,14 @@ pub type Valve = hot | cold
 
 pub data Valves { hot: Notch, cold: Notch }
 
+// One valve has moved by some notches, or as far as its stop, and the other hasn't moved.
+pub spec fn Valves.has_turned(self, before: Valves, valve: Valve, notches: Int) -> Bool {
+  match valve {
+    :hot => @hot == min(max(before.hot + notches, 0), 12) and @cold == before.cold
+    :cold => @cold == min(max(before.cold + notches, 0), 12) and @hot == before.hot
+  }
+}
+
 // What happened in one tick of a visit.
 pub data Sample {
   valves: Valves,
@@ -69,6 +77,7 @@ pub fn Shower.new(pipe_length: Size) -> Shower {
 pub fn Shower.turn(edit self, valve: Valve, notches: i8) {
   // A turn does nothing to the water that's already on its way, or to the bather.
   claim @pipe == old @pipe and @visit == old @visit
+  claim @valves.has_turned(old @valves, valve, notches)
 
   edit notch = match valve {
     :hot => @valves.hot
