@@ -97,3 +97,19 @@ test "however the valves are turned, the shift ends with a record of every guest
   expect shift.records.map(record => (record.visit.bather.guest.name, record.shower)).sorted()
     == bookings.map(each => (each.guest.name, each.shower)).sorted()
 }
+
+test "with all five in use, each pipe gets its own share, and the boiler loses the hot part" {
+  var shift = Shift.new(List.filled_by(5, at => booking(at, 1, 600)))
+  for at, (hot, cold) in [(0, 12), (3, 0), (6, 4), (9, 4), (12, 0)] {
+    shift.turn(at, :hot, i8(hot - 4))
+    shift.turn(at, :cold, i8(cold - 6))
+  }
+
+  // A hot notch gets 1500 / (30 + 18) drops at 64°, and a cold one 3000 / (20 + 40) at 14°.
+  shift.tick()
+  expect shift.showers.map(shower => shower.pipe.cup.drops) == [600, 93, 187 + 200, 281 + 200, 375]
+  expect shift.showers.map(shower => shower.pipe.cup.temperature)
+    == [14_00, 64_00, 38_16, 43_20, 64_00]
+  expect Boiler.full().drops - shift.boiler.drops == 93 + 187 + 281 + 375
+  expect shift.showers.all(shower => shower.pipe.portions.all(each => each.temperature == 28_00))
+}
