@@ -32,6 +32,63 @@ pub table water_color(temperature: Temperature) -> Color {
   else          => :numbered(196)
 }
 
+// A terminal's colors from 16 to 231 are a cube, with six levels each of red, green and blue. Any
+// other color counts as gray.
+spec fn primaries(color: Color) -> (Int, Int, Int) {
+  :numbered(number) = color else return (0, 0, 0)
+  place = Int(number) - 16
+  if 0 <= place < 216 { (place / 36, place / 6 % 6, place % 6) } else { (0, 0, 0) }
+}
+
+// How far a color is along the way from blue, through white, to red. It's below 0 on the blue side.
+spec fn warmth(color: Color) -> Int {
+  (red, green, blue) = primaries(color)
+  6 * (red - blue) + green * (blue - red).sign()
+}
+
+spec fn is_green(color: Color) -> Bool {
+  (red, green, blue) = primaries(color)
+  green > max(red, blue)
+}
+
+// Color is the player's only sight of the temperature, so it mustn't mislead them.
+pub proof fn water_color_is_true(cooler: Temperature, hotter: Temperature) {
+  require cooler <= hotter
+
+  spec first = water_color(cooler)
+  spec second = water_color(hotter)
+
+  // Hotter water is never drawn bluer. It's on the blue side below 38°, and the red side from
+  // there.
+  claim first == second or warmth(first) < warmth(second)
+  claim if cooler < 38_00 { warmth(first) < 0 } else { warmth(first) > 0 }
+
+  // A difference of 5° shows, for any water that a bather could want.
+  claim if hotter - cooler >= 5_00 and 25_00 <= hotter and cooler <= 50_00 { first != second }
+}
+
+// But it's no thermometer, since every color covers 4° or more.
+pub proof fn water_color_is_coarse(below: Temperature, within: Temperature, above: Temperature) {
+  require below < within < above
+
+  claim if water_color(below) != water_color(within) and water_color(within) != water_color(above) {
+    above - below > 4_00
+  }
+}
+
+// Comfort is green, a complaint of cold is blue and one of heat is red. No two reactions look
+// alike, apart from the two for too little water.
+pub proof fn reaction_style_is_true(reaction: Reaction, other: Reaction) {
+  spec color = reaction_style(reaction).color
+
+  claim is_green(color) == (reaction is :content)
+  claim if reaction is :freezing | :chilly { warmth(color) < 0 }
+  claim if reaction is :scalded | :too_warm { warmth(color) > 0 }
+  claim if reaction != other and color == reaction_style(other).color {
+    reaction is :dry | :trickle and other is :dry | :trickle
+  }
+}
+
 pub table reaction_style(reaction: Reaction) -> Style {
   :dry or :trickle => Style { color: :numbered(183) }
   :freezing        => Style { color: :numbered(39), bold: true }
