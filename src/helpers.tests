@@ -1,4 +1,4 @@
-// Reads a chart back from the frame that it was drawn on.
+// Reads the stalls and the charts back from the frame that they were drawn on.
 import extra/tui { Frame, Run }
 
 pub type Look = green | dim | plain
@@ -40,3 +40,36 @@ fn look_of(cells: [Run]) -> Look {
 fn is_felt_line(cell: Run) -> Bool {
   cell.text.char_list()[0] is '⠁'..='⣿' and cell.style.color != :numbered(243)
 }
+
+// A stall's 16 columns of the screen, between the header and the keys, with a Run for each cell.
+pub data Stall { rows: List<List<Run>> }
+
+pub fn stalls(screen: Frame) -> List<Stall> {
+  rows = screen.runs()[1..23].map(runs => cells_of(runs) + List.filled(32, Run { text: " " }))
+  List.filled_by(5, at => Stall { rows: rows.map(cells => copy cells[at * 16..at * 16 + 16]) })
+}
+
+const head_column = 7
+const head_row = 9
+
+// Follows the pipe as the eye would, from the shower head back to the valves.
+pub fn Stall.pipe(self) -> List<Run> {
+  var cells = List<Run>(), column = head_column
+  for row in reverse 5..head_row {
+    step = if @rows[row][column + 1].text == " " { -1 } else { 1 }
+    cells.push(@rows[row][column])
+    while @rows[row][column + step].text != " " {
+      column += step
+      cells.push(@rows[row][column])
+    }
+  }
+
+  cells
+}
+
+// The drops between the shower head and the bather's feet.
+pub fn Stall.spray(self) -> List<Run> {
+  @rows[head_row + 1..head_row + 6].flat_map(cells => cells.filter(cell => cell.text is "╎" | "·"))
+}
+
+pub fn Stall.speech(self) -> List<Run> { @rows[head_row + 6].filter(cell => cell.text != " ") }

@@ -1,4 +1,8 @@
 // A Session runs the view with no terminal.
+import random
+import ./bather { Reaction }
+import ./helpers
+import ./mains { Notch }
 import ./roster
 import ./shower { Valves }
 
@@ -10,9 +14,11 @@ fn Game.new(number: roster.ShiftNumber = 1) -> Game {
   game
 }
 
-fn Game.screen(edit self) -> Text {
-  @session.render((edit provider) => with ui.View = edit provider { show(edit @app) }).text()
+fn Game.frame(edit self) -> Frame {
+  @session.render((edit provider) => with ui.View = edit provider { show(edit @app) })
 }
+
+fn Game.screen(edit self) -> Text { @frame().text() }
 
 fn Game.type_keys(edit self, keys: Str) {
   @session.send_keys(keys)
@@ -219,4 +225,120 @@ test "a shift can be drawn to its end with every valve at a stop" {
 
   // Nobody pays for no water, or for water straight from one main.
   if hot == "s" or cold == "d" { expect game.app.shift.tips() == 0 }
+}
+
+// Pushes one of the chosen shower's valves by some notches, and then lets some ticks go by.
+data Move { shower: roster.ShowerIndex, push: Push, notches: Notch, ticks: u8 }
+
+table Push  | key: Str {
+  more_hot  | "w"
+  less_hot  | "s"
+  more_cold | "e"
+  less_cold | "d"
+}
+
+fn Game.make(edit self, move: Move) {
+  @type_keys("{move.shower + 1}" + move.push.key.repeat(move.notches))
+  for _ in 0..move.ticks {
+    if @app.screen is :working { @app.tick() }
+  }
+}
+
+// Each remark has one of these in it, once its spaces are left out.
+table telling_words(reaction: Reaction) -> Str {
+  :dry      => "water? Water? soapy"
+  :trickle  => "trickle More dribble"
+  :freezing => "FREEZING ICE COLD"
+  :chilly   => "chilly Warmer cool."
+  :content  => "Ahhh right laaa"
+  :too_warm => "toowarm Cooler hot."
+  :scalded  => "SCALDING BOILING HOT"
+}
+
+// The player sees the water as it really is, in every stall, and hears what each bather thinks.
+fn Game.expect_true_stalls(edit self) {
+  for at, stall in helpers.stalls(@frame()) {
+    shower = @app.shift.showers[at]
+    pipe = stall.pipe()
+    expect pipe.size == shower.pipe.portions.size
+    for along, portion in shower.pipe.portions {
+      is_marked = along + 1 == shower.portions_until_turn
+      expect (pipe[along].text == "◆") == is_marked
+      if not is_marked {
+        expect pipe[along].style.color == paint.water_color(portion.temperature)
+      }
+    }
+
+    felt = shower.visit?.bather.felt
+    expect stall.spray().is_empty() == (felt is none)
+    if felt is some(portion) {
+      expect stall.spray().all(drop => drop.style.color == paint.water_color(portion.temperature))
+    }
+
+    visit = shower.visit else continue
+    if felt is none and visit.bather.ticks_here <= 10 { continue }
+    reaction = visit.bather.reaction()
+    speech = stall.speech().map(cell => cell.text).join("")
+    expect telling_words(reaction).words().any(word => speech.contains(word))
+    expect stall.speech().all(cell => cell.style.color == paint.reaction_style(reaction).color)
+  }
+}
+
+test "hot water shows at the valves' end of the pipe, while the spray is still cold" {
+  var game = Game.new()
+  game.make(Move { shower: 0, push: :less_hot, notches: 12, ticks: 150 })
+  game.make(Move { shower: 0, push: :less_cold, notches: 12, ticks: 0 })
+  game.make(Move { shower: 0, push: :more_hot, notches: 12, ticks: 20 })
+
+  (blue, red) = (tui.Color.numbered(27), tui.Color.numbered(196))
+  stall = helpers.stalls(game.frame())[0]
+  expect stall.pipe().first_items(5).all(cell => cell.style.color == blue)
+  expect stall.pipe().last_items(5).all(cell => cell.style.color == red)
+  expect not stall.spray().is_empty() and stall.spray().all(drop => drop.style.color == blue)
+
+  game.wait(20)
+  spray = helpers.stalls(game.frame())[0].spray()
+  expect not spray.is_empty() and spray.all(drop => drop.style.color == red)
+}
+
+test "the stalls are true to the water, whatever is done at the valves" (
+  number: roster.ShiftNumber,
+  moves: List<Move>,
+) {
+  var game = Game.new(number)
+  for move in moves {
+    game.make(move)
+    if game.app.screen is not :working { return }
+    game.expect_true_stalls()
+  }
+
+  game.type_keys(" ")
+  game.expect_true_stalls()
+}
+
+test "the stalls are true to the water through a shift with every remark and color in it" {
+  var game = Game.new(7), rng = random.new(1)
+
+  // Random moves seldom leave a bather short of water, so shower 4 is a trickle and 5 is shut.
+  game.type_keys("4sssddddd5ssssdddddd")
+  var remarks = Set<Text>(), colors = Set<Text>()
+  while game.app.screen is :working {
+    game.expect_true_stalls()
+    for stall in helpers.stalls(game.frame()) {
+      if not stall.speech().is_empty() {
+        remarks.add(stall.speech().map(cell => cell.text).join(""))
+      }
+
+      for drop in stall.spray() { colors.add("{drop.style.color}") }
+    }
+
+    game.make(Move {
+      shower: rng.below(3),
+      push: Push.all[rng.below(4)],
+      notches: rng.below(7),
+      ticks: 5,
+    })
+  }
+
+  expect remarks.size == 21 and colors.size == 8
 }
