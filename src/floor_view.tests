@@ -1,6 +1,7 @@
 import ./bather { Bather, Guest }
 import ./roster { Booking, ShiftNumber }
-import ./shower { Valve }
+import ./shower { Shower, Valve }
+import ./water { Water }
 
 fn Shift.wait_until(edit self, tick: Size) {
   while @now < tick { @tick() }
@@ -169,5 +170,23 @@ test "no temperature is shown as a number during a shift" (number: ShiftNumber, 
     // What's left is the count of guests to come, and the showers' numbers.
     expect bare_figures(screen) == ["{shift.bookings.size}", "1", "2", "3", "4", "5"]
     shift.wait_until(shift.now + 47)
+  }
+}
+
+// A bar or a shade would be as good a thermometer as a number.
+test "only the water's color and the bather's reaction tell two temperatures apart" {
+  var looks = Map<Text, List<List<tui.Run>>>()
+  for temperature in 14_00..=64_00 by 10 {
+    var shower = Shower.new(20)
+    shower.admit(Guest { name: "Mabel", ideal: 38_00, tolerance: 1_50, stay: 500 })
+    half = Water { drops: 250, temperature }
+    for now in 1..=151 { shower.run(half, half, now) }
+
+    person = shower.visit?.bather else panic("nobody is here")
+    var frame = Frame.new(stall_size)
+    plumbing_view.draw(edit frame, shower)
+    bather_view.draw_bather(edit frame, person, 151)
+    clues = "{paint.water_color(temperature)} {person.reaction()}"
+    expect looks.get_or_insert(clues, frame.runs()) == frame.runs()
   }
 }

@@ -73,3 +73,7 @@ pub fn Stall.spray(self) -> List<Run> {
 }
 
 pub fn Stall.speech(self) -> List<Run> { @rows[head_row + 6].filter(cell => cell.text != " ") }
+
+pub fn Stall.text(self) -> Text {
+  @rows.map(cells => cells.map(cell => cell.text).join("")).join("\n")
+}
