@@ -47,6 +47,9 @@ data Scale { ideal: Temperature, step: Temperature }
 
 // The finest scale of whole degrees that has room for every temperature.
 fn Scale.fitting(visit: Visit) -> Scale {
+  claim result.ideal == visit.bather.guest.ideal and result.step > 0 and result.step % 1_00 == 0
+  claim every sample in visit.samples { result.fits(sample.sent) and result.fits(sample.felt) }
+
   ideal = visit.bather.guest.ideal
   var furthest = 0
   for sample in visit.samples {
@@ -57,7 +60,23 @@ fn Scale.fitting(visit: Visit) -> Scale {
   Scale { ideal, step: (2 * furthest / (temperature_rows * 1_00) + 1) * 1_00 }
 }
 
+spec fn Scale.fits(self, temperature: Temperature?) -> Bool {
+  degrees = temperature else return true
+  2 * (degrees - @ideal).abs() < temperature_rows * @step
+}
+
 fn Scale.point(self, temperature: Temperature?, style: Style) -> Point? {
+  claim (result is none) == (temperature is none)
+
+  // The point is on the chart, in a row that holds its temperature.
+  claim if result is some(point)
+      and temperature is some(degrees)
+      and @fits(degrees)
+      and @step % 2 == 0 {
+    row = temperature_rows - 1 - point.height / dots_per_row
+    point.style == style and row >= 0 and @holds(row, degrees)
+  }
+
   above_bottom = (try temperature) - @ideal + temperature_rows * @step / 2
   Point { height: above_bottom * dots_per_row / @step, style }
 }
@@ -93,6 +112,12 @@ pub proof fn band_is_true(scale: Scale, row: Row, person: Bather, temperature: T
   claim if scale.shade(row, person.guest) is :plain {
     (temperature - person.guest.ideal).abs() >= person.guest.tolerance
   }
+}
+
+// The ideal is in the middle, and each row's label is a step above the next one's.
+pub proof fn labels_are_even(scale: Scale, row: Row) {
+  claim scale.label(temperature_rows / 2) == scale.ideal
+  claim if row > 0 { scale.label(row - 1) == scale.label(row) + scale.step }
 }
 
 pub fn draw(edit frame: Frame, visit: Visit) {
