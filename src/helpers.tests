@@ -1,10 +1,10 @@
 // Reads the stalls and the charts back from the frame that they were drawn on.
-import extra/tui { Frame, Run }
+import extra/tui { Color, Frame, Run }
 
 pub type Look = green | dim | plain
 
-// `degrees` is the row's label.
-pub data ChartRow { degrees: Int, look: Look, has_felt_line: Bool }
+// `degrees` is the row's label, and `lines` has the color of any line in each of its columns.
+pub data ChartRow { degrees: Int, look: Look, has_felt_line: Bool, lines: List<Color?> }
 
 // The rows of temperature, from the bottom up.
 pub fn chart_rows(frame: Frame) -> List<ChartRow> {
@@ -14,10 +14,34 @@ pub fn chart_rows(frame: Frame) -> List<ChartRow> {
     (label, some(_)) = runs[..axis].map(run => run.text).join("").cut_text("°") else continue
     degrees = label.words().last()?.to_int() else panic("{label} isn't a temperature")
     cells = cells_of(runs[axis + 1..])[..48]
-    rows.push(ChartRow { degrees, look: look_of(cells), has_felt_line: cells.any(is_felt_line) })
+    rows.push(ChartRow {
+      degrees,
+      look: look_of(cells),
+      has_felt_line: cells.any(is_felt_line),
+      lines: cells.map(line_color),
+    })
   }
 
   rows
+}
+
+// How many notches tall each column's bar is, in the strip of three rows that has this label.
+pub fn chart_bars(frame: Frame, label: Str) -> List<Int> {
+  lines = frame.text().lines().map(line => "{line}")
+  bottom =
+    lines.find_where(line => line.contains("{label} │")) else panic("it has no {label} strip")
+  var heights = List.filled(48, 0)
+  for line in lines[bottom - 2..=bottom] {
+    for column, bar in (line.cut_text("│").1 else panic("it has no axis")).char_list() {
+      if ['▂', '▄', '▆', '█'].find(bar) is some(index) { heights[column] += index + 1 }
+    }
+  }
+
+  heights
+}
+
+fn line_color(cell: Run) -> Color? {
+  if cell.text.char_list()[0] is '⠁'..='⣿' { cell.style.color } else { none }
 }
 
 fn cells_of(runs: [Run]) -> List<Run> {

@@ -1,6 +1,8 @@
-import ./helpers { Look, chart_rows }
-import ./roster
-import ./shower { Shower }
+import random
+import extra/tui { Color }
+import ./helpers { ChartRow, Look, chart_bars, chart_rows }
+import ./roster { ShowerIndex }
+import ./shower { Sample, Shower, Valve }
 import ./water { Water }
 
 // The report on a shift in which no valve was touched, with this bather chosen.
@@ -8,8 +10,12 @@ fn report(number: ShiftNumber, name: Str) -> Frame {
   var shift = Shift.new(roster.bookings(number))
   while not shift.is_over() { shift.tick() }
   chosen = shift.records.find_where(record => record.visit.bather.guest.name == name)
+  drawn(number, shift, chosen else panic("{name} didn't come"))
+}
+
+fn drawn(number: ShiftNumber, shift: Shift, chosen: Size) -> Frame {
   var frame = Frame.new((paint.columns, paint.rows))
-  draw(edit frame, number, shift, chosen else panic("{name} didn't come"))
+  draw(edit frame, number, shift, chosen)
   frame
 }
 
@@ -65,4 +71,111 @@ test "the summary adds up the shift" {
   lines = report(19, "Wilbur").text().lines().map(line => "{line.trim()}")
   expect lines[0].ends_with("Tips $12.67 of $47.80")
   expect lines[1] == "7 yelps, 8 stormed out, and 45% left in the boiler."
+}
+
+// The row, counted from the bottom, whose label is nearest. A tie goes to the higher one.
+fn nearest_row(rows: [ChartRow], temperature: Int) -> Int {
+  rows.find_min_by(row => ((row.degrees * 100 - temperature).abs(), -row.degrees))
+    else panic("it has no rows")
+}
+
+// Paints a line over the cells, a tick at a time. Each tick is joined to the one before.
+fn trace_line(edit cells: List<List<Color?>>, rows: [ChartRow], ticks: [(Int?, Color)]) {
+  for tick, (temperature, color) in ticks {
+    row = nearest_row(rows, temperature else continue)
+    from = if tick > 0 and ticks[tick - 1].0 is some(before) {
+      nearest_row(rows, before)
+    } else {
+      row
+    }
+
+    for crossed in min(from, row)..=max(from, row) {
+      cells[crossed][tick * 48 / ticks.size] = color
+    }
+  }
+}
+
+fn expect_true_lines(frame: Frame, samples: [Sample]) {
+  rows = chart_rows(frame)
+  var cells = List.filled(11, List<Color?>.filled(48, none))
+  trace_line(
+    edit cells,
+    rows,
+    samples.map(each => (each.sent.map(sent => Int(sent)), Color.numbered(243))),
+  )
+  trace_line(
+    edit cells,
+    rows,
+    samples.map(
+      each => (each.felt.map(felt => Int(felt)), paint.reaction_style(each.reaction).color)
+    ),
+  )
+  for at, row in rows { expect row.lines == cells[at] }
+}
+
+// Each bar is where the valve really stood in its column's time, and it moved no further then.
+fn expect_true_bars(bars: [Int], notches: [Int]) {
+  for column, bar in bars {
+    stood = notches[column * notches.size / 48..(column + 1) * notches.size / 48]
+    before = if column == 0 { notches[0] } else { bars[column - 1] }
+    expect stood.has(bar) and stood.all(notch => (notch - before).abs() <= (bar - before).abs())
+  }
+}
+
+// The band is the chosen bather's.
+fn expect_true_band(rows: [ChartRow], ideal: Int, tolerance: Int) {
+  half = (rows[1].degrees - rows[0].degrees) * 50
+  for row in rows {
+    distance = (row.degrees * 100 - ideal).abs()
+    expect (row.look is :green) == (distance + half <= tolerance)
+    expect (row.look is :plain) == (distance - half >= tolerance)
+  }
+}
+
+data Turn { shower: ShowerIndex, valve: Valve, notches: i8, ticks_after: u8 }
+
+fn expect_true_charts(number: ShiftNumber, turns: [Turn]) {
+  var shift = Shift.new(roster.bookings(number))
+  for turn in turns {
+    shift.turn(turn.shower, turn.valve, turn.notches)
+    for _ in 0..turn.ticks_after { shift.tick() }
+  }
+
+  while not shift.is_over() { shift.tick() }
+  expect shift.records.size == 12
+  for chosen, record in shift.records {
+    frame = drawn(number, shift, chosen)
+    (guest, samples) = (record.visit.bather.guest, record.visit.samples)
+    expect frame.text().contains("{guest.name} wanted") and frame.text().contains("> {guest.name}")
+    expect frame.text().contains("shower {record.shower + 1}, {record.visit.bather.yelps} yelp")
+    expect_true_lines(frame, samples)
+    expect_true_bars(chart_bars(frame, "hot"), samples.map(sample => Int(sample.valves.hot)))
+    expect_true_bars(chart_bars(frame, "cold"), samples.map(sample => Int(sample.valves.cold)))
+    expect_true_band(chart_rows(frame), guest.ideal, guest.tolerance)
+  }
+}
+
+test "every chart shows what its bather was sent, felt and wanted, and where the valves stood" (
+  number: ShiftNumber,
+  turns: List<Turn>,
+) {
+  expect_true_charts(number, turns)
+}
+
+test "so does every chart of a shift in which the valves never rest" {
+  var rng = random.new(each(1..=3))
+  turns = List.filled_by(1000, _ => Turn {
+    shower: rng.below(5),
+    valve: Valve.all[rng.below(2)],
+    notches: i8(rng.between(-4, 4)),
+    ticks_after: 2,
+  })
+
+  expect_true_charts(7, turns)
+}
+
+test "a bather who was only ever cold has no contentment in their line" {
+  colors = chart_rows(report(19, "Mabel")).flat_map(row => row.lines)
+  expect colors.has(paint.reaction_style(:freezing).color)
+  expect not colors.has(paint.reaction_style(:content).color)
 }
