@@ -1,7 +1,8 @@
 import random
 import extra/tui { Color }
+import ./bather { Guest }
 import ./helpers { ChartRow, Look, chart_bars, chart_rows }
-import ./roster { ShowerIndex }
+import ./roster { Booking, ShowerIndex }
 import ./shower { Sample, Shower, Valve }
 import ./water { Water }
 
@@ -71,6 +72,41 @@ test "the summary adds up the shift" {
   lines = report(19, "Wilbur").text().lines().map(line => "{line.trim()}")
   expect lines[0].ends_with("Tips $12.67 of $47.80")
   expect lines[1] == "7 yelps, 8 stormed out, and 45% left in the boiler."
+}
+
+// A guest who could tip this many cents. An easy one does, and any other is scalded throughout.
+fn booking(shower: ShowerIndex, cents: Size, is_easy: Bool) -> Booking {
+  (name, ideal) = if is_easy { ("Fern", 35_00) } else { ("Otto", 0) }
+  Booking { guest: Guest { name, ideal, tolerance: 10_00, stay: 80 + cents }, shower, due: 1 }
+}
+
+// The report on a shift that earned this much of a possible $10.
+fn report_on_tips(cents: Size) -> List<Text> {
+  var shift = Shift.new([booking(0, cents, true), booking(1, 1000 - cents, false)])
+  while not shift.is_over() { shift.tick() }
+  drawn(1, shift, 0).text().lines().map(line => "{line.trim()}")
+}
+
+test "the rank goes by the share of the possible tips, even those of a bather who stormed out" {
+  (least, most, title) = each(
+    (0, 199, "Public Menace"),
+    (200, 449, "Valve Fiddler"),
+    (450, 649, "Promising Plumber"),
+    (650, 799, "Steady Hand"),
+    (800, 1000, "Master of the Mains"),
+  )
+
+  for cents in [least, most] {
+    summary = report_on_tips(cents)[0]
+    expect summary.contains("Your rank: {title} ")
+    expect summary.ends_with("Tips {paint.dollars(cents)} of $10.00")
+  }
+}
+
+test "the list says what each bather tipped, or that they stormed out" {
+  lines = report_on_tips(645)
+  expect lines[list_row].starts_with("> Otto   stormed")
+  expect lines[list_row + 1].starts_with("Fern     $6.45")
 }
 
 // The row, counted from the bottom, whose label is nearest. A tie goes to the higher one.
