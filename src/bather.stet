@@ -72,7 +72,12 @@ pub fn Bather.is_testing(self) -> Bool { @ticks_here <= testing_ticks }
 
 pub fn Bather.has_stormed_out(self) -> Bool { @patience == 0 }
 
-pub fn Bather.is_done(self) -> Bool { @has_stormed_out() or @ticks_here >= @guest.stay }
+pub fn Bather.is_done(self) -> Bool {
+  // Nobody leaves early while they have patience, or stays on without it.
+  claim if @ticks_here < @guest.stay { result == (@patience == 0) } else { result }
+
+  @has_stormed_out() or @ticks_here >= @guest.stay
+}
 
 // In cents: one for each tick of comfort, and nothing from a bather who storms out.
 pub fn Bather.tip(self) -> Size {

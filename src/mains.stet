@@ -96,7 +96,11 @@ pub type Boiler { pub readonly drops: Drops }
 
 pub fn Boiler.full() -> Boiler { Boiler { drops: boiler_capacity } }
 
-pub fn Boiler.percent_full(self) -> Int { @drops * 100 / boiler_capacity }
+pub fn Boiler.percent_full(self) -> Int {
+  claim result * boiler_capacity <= @drops * 100 < (result + 1) * boiler_capacity
+
+  @drops * 100 / boiler_capacity
+}
 
 // The boiler cools as it drains, so valves that were right a minute ago no longer are.
 pub fn Boiler.temperature(self) -> Temperature {

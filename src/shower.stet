@@ -79,6 +79,10 @@ pub fn Shower.turn(edit self, valve: Valve, notches: i8) {
   claim @pipe == old @pipe and @visit == old @visit
   claim @valves.has_turned(old @valves, valve, notches)
 
+  // The last turn's mark starts behind all the old water, including what's in the cup.
+  claim @portions_until_turn
+    == if @valves == old @valves { old @portions_until_turn } else { @pipe.portions.size + 2 }
+
   edit notch = match valve {
     :hot => @valves.hot
     :cold => @valves.cold
@@ -134,6 +138,12 @@ pub fn Shower.run(edit self, hot: Water, cold: Water, now: Size) {
 
   // **All of it.** The pipe takes the two amounts, mixed.
   claim @pipe.has_taken(old @pipe, blend(hot, cold), now)
+
+  // The last turn's mark keeps pace with the water, and the delay goes by this tick's flow.
+  claim @portions_until_turn == max(old @portions_until_turn - pushed, 0)
+  claim if hot.drops + cold.drops > 0 {
+    @delay() is some(ticks) and ticks == waiting.size * drops_per_portion / (hot.drops + cold.drops)
+  }
 
   // **Only what has reached them.** The bather feels the last portion that was pushed out of the
   // far end, whatever is going in at the valves.
