@@ -158,6 +158,17 @@ fn expect_true_bars(bars: [Int], notches: [Int]) {
   }
 }
 
+// Every ten seconds has a label, which starts in that tick's column.
+fn expect_true_times(frame: Frame, ticks: Size) {
+  (_, some(axis)) = frame.text().cut_text("├") else panic("it has no time axis")
+  cells = axis.lines()[0].char_list()
+  for tick in 0..ticks by 100 {
+    for along, char in "{tick / 10}s".char_list() {
+      expect cells[tick * 48 / ticks + along] == char
+    }
+  }
+}
+
 // The band is the chosen bather's.
 fn expect_true_band(rows: [ChartRow], ideal: Int, tolerance: Int) {
   half = (rows[1].degrees - rows[0].degrees) * 50
@@ -187,6 +198,7 @@ fn expect_true_charts(number: ShiftNumber, turns: [Turn]) {
     expect_true_lines(frame, samples)
     expect_true_bars(chart_bars(frame, "hot"), samples.map(sample => Int(sample.valves.hot)))
     expect_true_bars(chart_bars(frame, "cold"), samples.map(sample => Int(sample.valves.cold)))
+    expect_true_times(frame, samples.size)
     expect_true_band(chart_rows(frame), guest.ideal, guest.tolerance)
   }
 }

@@ -1,6 +1,6 @@
 // A Session runs the view with no terminal.
 import random
-import ./bather { Reaction }
+import ./bather { Bather, Reaction }
 import ./helpers
 import ./mains { Notch }
 import ./roster
@@ -118,6 +118,15 @@ test "the shift ends with a chart for every bather" {
   expect game.screen() == screens[0]
   game.type_keys(up)
   expect game.screen() == screens[11]
+}
+
+test "the clock gives ten ticks a second, right up to the report" {
+  var game = Game.new(), waited = 0
+  while game.app.screen is :working {
+    game.wait(1)
+    waited += 1
+    expect game.app.shift.now == waited
+  }
 }
 
 test "the report stays through late keys and passing time" {
@@ -256,6 +265,17 @@ table telling_words(reaction: Reaction) -> Str {
   :scalded  => "SCALDING BOILING HOT"
 }
 
+// A bather who has stepped in wears one of these.
+table faces(reaction: Reaction) -> Str {
+  :dry      => "(o_o)?"
+  :trickle  => "(-_-)"
+  :freezing => "(>O<)"
+  :chilly   => "(>_<)"
+  :content  => "(^_^) (^o^)"
+  :too_warm => "(~_~;)"
+  :scalded  => "(@O@) (*O*)"
+}
+
 // The player sees the water as it really is, in every stall, and hears what each bather thinks.
 fn Game.expect_true_stalls(edit self) {
   for at, stall in helpers.stalls(@frame()) {
@@ -277,12 +297,22 @@ fn Game.expect_true_stalls(edit self) {
     }
 
     visit = shower.visit else continue
-    if felt is none and visit.bather.ticks_here <= 10 { continue }
-    reaction = visit.bather.reaction()
-    speech = stall.speech().map(cell => cell.text).join("")
-    expect telling_words(reaction).words().any(word => speech.contains(word))
-    expect stall.speech().all(cell => cell.style.color == paint.reaction_style(reaction).color)
+    expect_true_bather(stall, visit.bather)
   }
+}
+
+fn expect_true_bather(stall: helpers.Stall, person: Bather) {
+  (text, reaction, ideal) = (stall.text(), person.reaction(), person.guest.ideal)
+  liking = if ideal < 36_00 { "cool" } else if ideal < 41_00 { "warm" } else { "hot" }
+  expect text.contains("likes it {liking}")
+  expect text.count("♥") == (person.patience + 59) / 60
+  expect faces(reaction).words().any(face => text.contains(face)) == (person.ticks_here > 80)
+
+  // Someone who has only just opened the tap says nothing.
+  if person.felt is none and person.ticks_here <= 10 { return }
+  speech = stall.speech().map(cell => cell.text).join("")
+  expect telling_words(reaction).words().any(word => speech.contains(word))
+  expect stall.speech().all(cell => cell.style.color == paint.reaction_style(reaction).color)
 }
 
 test "hot water shows at the valves' end of the pipe, while the spray is still cold" {
@@ -390,6 +420,7 @@ fn Game.expect_true_figures(edit self) {
   expect not frame.text().contains("°")
   expect figures(lines[0])
     == [shift.boiler.percent_full(), shift.bookings.size, shift.tips() / 100, shift.tips() % 100]
+  expect lines[0].count("█") == (shift.boiler.percent_full() + 3) / 4
   expect figures(lines[23]) == if @app.screen is :working { [1, 5] } else { List<Int>() }
 
   for at, stall in helpers.stalls(frame) {
