@@ -31,7 +31,7 @@ pub fn App.tick(edit self) {
 pub fn App.pause(edit self) {
   require @screen is :working
 
-  claim @shift == old @shift
+  claim @shift == old @shift and @screen is :paused
 
   @screen = :paused
 }
@@ -44,6 +44,15 @@ pub fn App.press(edit self, key: Key) {
   }
 
   claim if old @screen is :title | :paused | :asking_to_quit { @shift == old @shift }
+
+  // A key moves just one valve of the chosen shower, by a notch at most.
+  claim every at in 0..shower_count {
+    (before, after) = ((old @shift).showers[at].valves, @shift.showers[at].valves)
+    moved = (after.hot - before.hot).abs() + (after.cold - before.cold).abs()
+    if old @screen is :working {
+      moved <= if at == old @selected { 1 } else { 0 }
+    }
+  }
 
   lower: Key = if key is :char(char) { :char(char.lower_ascii()) } else { key }
   match @screen {

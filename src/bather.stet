@@ -81,6 +81,8 @@ pub fn Bather.is_done(self) -> Bool {
 
 // In cents: one for each tick of comfort, and nothing from a bather who storms out.
 pub fn Bather.tip(self) -> Size {
+  claim result == if @patience > 0 { @content_ticks } else { 0 }
+
   if @has_stormed_out() { 0 } else { @content_ticks }
 }
 
