@@ -22,13 +22,15 @@ None.
 - Pipes start the shift full of water at 28°. Water doesn't cool in a pipe, so a new bather first gets what was mixed for the last one.
 - The cold main is at 14°. The boiler cools from 64° to 52° as it drains, and once it's empty there's only cold water.
 - The hot main is weaker than the cold, so an arrival usually cools the other showers, and a departure warms them.
+- Water is drawn in eight colors, from blue through white to red. Below 38° it's on the blue side.
 - A change in pressure is felt at once, as portions come faster or slower. Only temperature has to travel.
 - A guest wants 33° to 43°, give or take 1.25° to 2°, and means to stay 42 to 56 seconds. They yelp at water that's more than 3° outside that range.
 - Under three portions a second, a bather soon complains of a trickle. After a second and a half with none, they're dry.
 - For their first eight seconds a bather only tests the water. They comment on it, but lose no patience, earn no tip and add no yelp to the count.
 - A bather storms out after 36 seconds of grumbling, or 18 of yelping or being dry. Comfort wins their patience back.
-- A bather tips ten cents for each second of comfort, or nothing if they storm out. The rank goes by the share of the possible tips.
+- A bather tips ten cents for each second of comfort, or nothing if they storm out. The rank goes by the share of the possible tips, and rises at 20%, 45%, 65% and 80%.
 - Valves can't be turned during a pause. A terminal that's too small pauses the shift.
 - A chart's row that only touches an end of the bather's range is plain. On a coarse scale, even the ideal's row can be dim.
 - A chart's column covers about a second, and shows the valve's furthest move in that time.
+- A chart's felt line is in the color of the bather's reaction. Where ticks share a cell, it has the color of the last, so a brief yelp may not show.
 - Nothing is saved between runs.
