@@ -193,6 +193,17 @@ test "a terminal that's too small pauses the shift" {
   expect game.screen().contains("Paused.")
 }
 
+test "Q asks first in a terminal that's too small, too" {
+  var game = Game.new()
+  game.wait(50)
+  game.resize((80, 23))
+  game.type_keys(each("q", "Q"))
+  expect not game.session.has_quit() and game.screen().contains("Leave the shift?")
+
+  game.type_keys(each("y", "Y"))
+  expect game.session.has_quit()
+}
+
 test "a screen of any size can be drawn" (columns: u8, rows: u8) {
   var game = Game.new()
   game.resize((Int(columns), Int(rows)))
