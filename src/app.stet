@@ -45,6 +45,12 @@ pub fn App.press(edit self, key: Key) {
 
   claim if old @screen is :title | :paused | :asking_to_quit { @shift == old @shift }
 
+  // No one key throws a shift away.
+  claim if old @screen is :working | :paused { @has_quit == old @has_quit }
+  claim if old @screen is :asking_to_quit and key is not :char('y' | 'Y') {
+    @has_quit == old @has_quit
+  }
+
   // A key moves just one valve of the chosen shower, by a notch at most.
   claim every at in 0..shower_count {
     (before, after) = ((old @shift).showers[at].valves, @shift.showers[at].valves)

@@ -204,6 +204,47 @@ test "Q asks first in a terminal that's too small, too" {
   expect game.session.has_quit()
 }
 
+// The app on each of its screens.
+fn every_screen() -> List<App> {
+  var game = Game.new(), apps: List<App> = [App.new(1)]
+  for keys in ["", " ", "q"] {
+    game.type_keys(keys)
+    apps.push(game.app)
+  }
+
+  game.type_keys(" ")
+  game.finish()
+  apps.push(game.app)
+  apps
+}
+
+test "at any size, only Y to the question leaves a shift, and nothing happens out of sight" {
+  size = each((80, 24), (79, 24), (80, 23))
+  for before in every_screen() {
+    for byte in "\r\t !0123456789abcdefghijklmnopqrstuvwxyzDENQRSWY".bytes {
+      var game = Game { app: before, session: ui.Session.new((80, 24)) }
+      game.resize(size)
+      game.type_keys("{Char(byte)}")
+
+      key = byte.lower_ascii()
+      expect game.session.has_quit() == match before.screen {
+        :title | :report(_) => key == 'q'
+        :working | :paused => false
+        :asking_to_quit => key == 'y'
+      }
+
+      if key == 'q' and before.screen is :working | :paused | :asking_to_quit {
+        expect game.screen().contains("Leave the shift?")
+      }
+
+      if size != (80, 24) {
+        game.wait(1)
+        expect game.app.shift == before.shift and game.app.screen is not :working
+      }
+    }
+  }
+}
+
 test "a screen of any size can be drawn" (columns: u8, rows: u8) {
   var game = Game.new()
   game.resize((Int(columns), Int(rows)))
