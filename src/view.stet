@@ -11,31 +11,35 @@ import ./water { ticks_per_second }
 // This runs again after every key or timer, so it changes the app only inside a handler.
 pub fn show(edit app: App) {
   ui.with_size((columns, rows) => {
-    if columns >= paint.columns and rows >= paint.rows {
-      show_game(edit app)
-    } else {
-      ask_for_room(edit app)
-    }
+    has_room = columns >= paint.columns and rows >= paint.rows
+    ui.intercept_keys(event => {
+      :key(key, :plain) = event else return false
+
+      // Without room, only the keys for leaving work.
+      if has_room or key is :char('q' | 'Q' | 'y' | 'Y') { app.press(key) }
+      if app.has_quit { ui.quit() }
+      true
+    })
+
+    if has_room { show_game(edit app) } else { ask_for_room(edit app) }
   })
 }
 
 fn show_game(edit app: App) {
-  ui.intercept_keys(event => {
-    :key(key, :plain) = event else return false
-    app.press(key)
-    if app.has_quit { ui.quit() }
-    true
-  })
-
   if app.screen is :working and ui.every("tick", 1s / ticks_per_second) { app.tick() }
   ui.canvas((edit frame) => draw(edit frame, app))
 }
 
 // Nobody can tend showers that they can't see, so the shift waits.
 fn ask_for_room(edit app: App) {
-  ui.text("Please make the terminal at least {paint.columns} by {paint.rows}, or press Q to quit.")
+  least = "at least {paint.columns} by {paint.rows}"
+  if app.screen is :asking_to_quit {
+    ui.text("Leave the shift? Press Y to leave, or make the terminal {least}.")
+  } else {
+    ui.text("Please make the terminal {least}, or press Q to quit.")
+  }
+
   if app.screen is :working and ui.after("pause", 0s) { app.pause() }
-  if ui.is_pressed(:char('q')) or ui.is_pressed(:char('Q')) { ui.quit() }
 }
 
 fn draw(edit frame: Frame, app: App) {
