@@ -22,7 +22,7 @@ None.
 - Pipes start the shift full of water at 28°. Water doesn't cool in a pipe, so a new bather first gets what was mixed for the last one.
 - The cold main is at 14°. The boiler cools from 64° to 52° as it drains, and once it's empty there's only cold water.
 - The hot main is weaker than the cold, so an arrival usually cools the other showers, and a departure warms them.
-- Water is drawn in eight colors, from blue through white to red. Below 38° it's on the blue side.
+- Water is drawn in eight colors, from blue through cyan and yellow to red. Below 38° it's on the blue side. A terminal with 16 colors shows just those four, which change at 25°, 38° and 46°.
 - A change in pressure is felt at once, as portions come faster or slower. Only temperature has to travel.
 - A guest wants 33° to 43°, give or take 1.25° to 2°, and means to stay 42 to 56 seconds. They yelp at water that's more than 3° outside that range.
 - Under three portions a second, a bather soon complains of a trickle. After a second and a half with none, they're dry.

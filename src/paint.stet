@@ -21,14 +21,16 @@ pub const gold = Style { color: :numbered(220), bold: true }
 pub const chosen = Style { ..gold, reverse: true }
 
 // The bands are wider than a bather's tolerance, so a pipe's color is a hint and not an answer.
+// The colors have to stay in order when a terminal has only 16, where some oranges turn red and
+// others yellow.
 pub table water_color(temperature: Temperature) -> Color {
   0..=24_99     => :numbered(27)
   25_00..=29_99 => :numbered(33)
   30_00..=33_99 => :numbered(81)
   34_00..=37_99 => :numbered(159)
-  38_00..=41_99 => :numbered(223)
-  42_00..=45_99 => :numbered(215)
-  46_00..=50_99 => :numbered(208)
+  38_00..=41_99 => :numbered(222)
+  42_00..=45_99 => :numbered(214)
+  46_00..=50_99 => :numbered(202)
   else          => :numbered(196)
 }
 
