@@ -152,8 +152,9 @@ fn expect_true_lines(frame: Frame, samples: [Sample]) {
 // Each bar is where the valve really stood in its column's time, and it moved no further then.
 fn expect_true_bars(bars: [Int], notches: [Int]) {
   for column, bar in bars {
-    stood = notches[column * notches.size / 48..(column + 1) * notches.size / 48]
-    before = if column == 0 { notches[0] } else { bars[column - 1] }
+    start = column * notches.size / 48
+    stood = notches[start..(column + 1) * notches.size / 48]
+    before = notches[..start].last() else stood[0]
     expect stood.has(bar) and stood.all(notch => (notch - before).abs() <= (bar - before).abs())
   }
 }
