@@ -31,6 +31,6 @@ None.
 - A bather tips ten cents for each second of comfort, or nothing if they storm out. The rank goes by the share of the possible tips, and rises at 20%, 45%, 65% and 80%.
 - Valves can't be turned during a pause. A terminal that's too small pauses the shift, and then only Q and Y work.
 - A chart's row that only touches an end of the bather's range is plain. On a coarse scale, even the ideal's row can be dim.
-- A chart's column covers about a second, and shows the valve's furthest move in that time.
+- A chart's column covers about a second, and shows the valve's furthest move in that time, from where it stood as the second began. If it went both ways, the smaller move doesn't show.
 - A chart's felt line is in the color of the bather's reaction. Where ticks share a cell, it has the color of the last, so a brief yelp may not show.
 - Nothing is saved between runs.

@@ -192,19 +192,15 @@ fn draw_valve(edit frame: Frame, top: Int, name: Str, notches: [Notch], style: S
   }
 }
 
-// A column covers about a second. It shows the position that's furthest from the column before, so
-// that a quick turn and back isn't lost.
+// A column covers about a second. It shows the position that's furthest from where the valve stood
+// as that second began, so that a quick turn and back isn't lost.
 fn by_column(notches: [Notch]) -> List<Notch> {
-  var shown = List<Notch>(), previous = notches[0]
-  for column in 0..plot_columns {
+  List.filled_by(plot_columns, column => {
     start = column * notches.size / plot_columns
     end = max((column + 1) * notches.size / plot_columns, start + 1)
-    previous =
-      notches[start..end].max_by(notch => (notch - previous).abs()) else panic("it has a tick")
-    shown.push(previous)
-  }
-
-  shown
+    before = notches[max(start - 1, 0)]
+    notches[start..end].max_by(notch => (notch - before).abs()) else panic("it has a tick")
+  })
 }
 
 fn put_label(edit frame: Frame, row: Int, label: Str, style: Style) {
