@@ -1,0 +1,30 @@
+import ./bather { Guest }
+import ./roster { Booking }
+import ./shift { Shift }
+import ./shower { Valve }
+
+fn title() -> Text {
+  var frame = Frame.new((paint.columns, paint.rows))
+  draw(edit frame, 1)
+  frame.text()
+}
+
+// Showers 1 and 2 are in use.
+fn neighbors() -> Shift {
+  guest = Guest { name: "Mabel", ideal: 38_00, tolerance: 1_50, stay: 600 }
+  Shift.new(List.filled_by(2, shower => Booking { guest, shower, due: 1 }))
+}
+
+// The temperature that shower 1's valves send in the next tick.
+fn next_sent(take shift: Shift) -> Int {
+  shift.tick()
+  sample = shift.showers[0].visit?.samples.last() else panic("nobody is here")
+  sample.sent else panic("no water is flowing")
+}
+
+test "the title doesn't say that every tap cools the others, since a cold one warms them" {
+  var opened = neighbors()
+  opened.turn(1, Valve.cold, 6)
+  expect next_sent(opened) > next_sent(neighbors())
+  expect not title().contains("Every tap that opens slows and cools the others")
+}
