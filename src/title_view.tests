@@ -28,3 +28,18 @@ test "the title doesn't say that every tap cools the others, since a cold one wa
   expect next_sent(opened) > next_sent(neighbors())
   expect not title().contains("Every tap that opens slows and cools the others")
 }
+
+test "the title says what each valve does to the other showers, wherever the valves stand" {
+  (valve, hot, cold) = (each(Valve.all), each(-4..=7), each(-6..=5))
+  var before = neighbors()
+  before.turn(1, :hot, i8(hot))
+  before.turn(1, :cold, i8(cold))
+  var after = copy before
+  after.turn(1, valve, 1)
+
+  change = next_sent(after) - next_sent(before)
+  expect change != 0
+  expect title()
+    .lower_ascii()
+    .contains("more {valve.name} here {if change > 0 { "warms" } else { "cools" }} them")
+}
