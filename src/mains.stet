@@ -16,8 +16,8 @@ type Resistance = Int where 1 <= it <= 100
 const hot_supply = 1500
 const cold_supply = 3000
 
-// The hot main is the weaker one. So a tap that opens cools the others, and one that shuts scalds
-// them.
+// The hot main is the weaker one. So an arrival usually cools the other showers, and a departure
+// warms them.
 const hot_resistance = 18
 const cold_resistance = 40
 

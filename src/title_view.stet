@@ -16,7 +16,8 @@ const story = """
   Water takes seconds to arrive, so a complaint is about the past.
   A ◆ rides down the pipe with your last turn. Let it land, then listen.
 
-  Every tap that opens slows and cools the others, until it shuts again.
+  Every tap that opens slows the others, until it shuts again.
+  More hot here cools them, and more cold here warms them.
   Wide valves are quick, but the boiler has to last the whole shift.
   """
 
