@@ -45,6 +45,11 @@ pub fn App.press(edit self, key: Key) {
 
   claim if old @screen is :title | :paused | :asking_to_quit { @shift == old @shift }
 
+  // The report's records stay as they are, until N or R starts another shift.
+  claim if old @screen is :report(_) and key is not :char('n' | 'N' | 'r' | 'R') {
+    @shift == old @shift and @screen is :report(_)
+  }
+
   // No one key throws a shift away.
   claim if old @screen is :working | :paused { @has_quit == old @has_quit }
   claim if old @screen is :asking_to_quit and key is not :char('y' | 'Y') {
