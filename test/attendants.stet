@@ -44,6 +44,13 @@ fn Attendant.tend(self, edit shift: Shift, at: ShowerIndex) {
   }
 }
 
+// Even the idle attendant sets the valves at the start. This is a shift with no turn at all.
+pub fn untouched(number: ShiftNumber) -> Shift {
+  var shift = Shift.new(roster.bookings(number))
+  while not shift.is_over() { shift.tick() }
+  shift
+}
+
 pub fn Attendant.work(self, number: ShiftNumber) -> Shift {
   var shift = Shift.new(roster.bookings(number))
   for at in 0..shower_count {

@@ -11,5 +11,9 @@ fn main() {
         panic("in shift {number}, being {other.name} pays as well as being patient")
       }
     }
+
+    if attendants.untouched(number).tips() >= tips {
+      panic("in shift {number}, doing nothing pays as well as being patient")
+    }
   }
 }
