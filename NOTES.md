@@ -1,7 +1,11 @@
 # Notes
 
 ## Open questions
-None.
+The spec doesn't settle these, so the game does what each one says first.
+1. **Should a bather make up their mind faster about a trickle?** Near three portions a second, which is what H2 and C2 give a lone shower, they're slow and they dither. At 2.9 they take 22 seconds to complain, and flip between "Just right" and "More water!" some 40 times. After a trickle, they go on complaining for 19 seconds at 3.1. Going by the last two seconds' flow would steady them, but would change some tips.
+2. **Should a yelp always color the chart's line?** A cell has the color of its last tick, so a heading can count a yelp that the line doesn't show. In shifts 1 to 100, played patiently, that lost a yelp's color in 3 of the 388 charts with yelps. A cell could take its worst reaction, but brief shocks would then look longer.
+3. **Should the game be playable without color?** With NO_COLOR it runs, but the pipes give no hint of the temperature, a chart's green rows look plain, and its two lines look alike. That would need a second set of characters.
+4. **Should wide valves always lose?** Patience with wide valves does as well as with moderate ones, or better, in 83 of the 9,999 shifts, first in shift 86. A smaller boiler would punish it more, and everyone else too.
 
 ## Rules that must always hold
 1. Water leaves each pipe in the order it entered, in whole measured portions. No portion is lost, made up or changed on the way.
@@ -25,12 +29,13 @@ None.
 - Water is drawn in eight colors, from blue through cyan and yellow to red. Below 38° it's on the blue side. A terminal with 16 colors shows just those four, which change at 25°, 38° and 46°.
 - A change in pressure is felt at once, as portions come faster or slower. Only temperature has to travel.
 - A guest wants 33° to 43°, give or take 1.25° to 2°, and means to stay 42 to 56 seconds. They yelp at water that's more than 3° outside that range.
-- Under three portions a second, a bather soon complains of a trickle. After a second and a half with none, they're dry.
+- Under three portions a second, a bather complains of a trickle, and the less there is, the sooner: after two seconds or so at two portions, and five at two and a half. After a second and a half with none, they're dry.
 - For their first eight seconds a bather only tests the water. They comment on it, but lose no patience, earn no tip and add no yelp to the count.
 - A bather storms out after 36 seconds of grumbling, or 18 of yelping or being dry. Comfort wins their patience back.
 - A bather tips ten cents for each second of comfort, or nothing if they storm out. The rank goes by the share of the possible tips, and rises at 20%, 45%, 65% and 80%.
+- Esc works as Space does, and Enter starts or carries on too. So does N at "Leave the shift?".
 - Valves can't be turned during a pause. A terminal that's too small pauses the shift, and then only Q and Y work.
 - A chart's row that only touches an end of the bather's range is plain. On a coarse scale, even the ideal's row can be dim.
 - A chart's column covers about a second, and shows the valve's furthest move in that time, from where it stood as the second began. If it went both ways, the smaller move doesn't show.
-- A chart's felt line is in the color of the bather's reaction. Where ticks share a cell, it has the color of the last, so a brief yelp may not show.
+- A chart's felt line is in the color of the bather's reaction. Where ticks share a cell, it has the color of the last, so a brief yelp may not show. Where both lines share a cell, only the felt one shows.
 - Nothing is saved between runs.
