@@ -113,3 +113,58 @@ test "with all five in use, each pipe gets its own share, and the boiler loses t
   expect Boiler.full().drops - shift.boiler.drops == 93 + 187 + 281 + 375
   expect shift.showers.all(shower => shower.pipe.portions.all(each => each.temperature == 28_00))
 }
+
+// A shift with the first showers' valves at these notches, hot and then cold, and the rest shut.
+fn with_valves(number: ShiftNumber, notches: [(i8, i8)]) -> Shift {
+  var shift = Shift.new(roster.bookings(number))
+  for at in 0..shower_count {
+    for valve in Valve.all { shift.turn(at, valve, -mains.max_notch) }
+  }
+
+  for at, (hot, cold) in notches {
+    shift.turn(at, :hot, hot)
+    shift.turn(at, :cold, cold)
+  }
+
+  shift
+}
+
+// Plays on until this guest has left.
+fn Shift.visit_by(edit self, name: Str) -> Visit {
+  while not @is_over() {
+    @tick()
+    if @records.first_where(each => each.visit.bather.guest.name == name) is some(record) {
+      return record.visit
+    }
+  }
+
+  panic("{name} didn't come")
+}
+
+test "just under three portions a second is a trickle, without a break" {
+  var shift = with_valves(1, [(2, 2)])
+  noor = shift.visit_by("Noor")
+  reactions = noor.samples.map(sample => sample.reaction)
+  expect reactions[..3].all(each => each is :dry) and reactions[3..71].all(each => each.is_yelp)
+  expect reactions[71..].all(each => each is :trickle)
+  expect reactions.size == 440 and noor.bather.has_stormed_out() and noor.bather.tip() == 0
+}
+
+test "a notch more of each is never a trickle" {
+  var shift = with_valves(1, [(3, 3)])
+  noor = shift.visit_by("Noor")
+  expect noor.samples.all(sample => sample.reaction is not :trickle) and noor.bather.tip() == 470
+}
+
+test "once a trickle is cured, the complaint soon stops, and doesn't come back" {
+  var shift = with_valves(12, [(1, 2), (4, 6)])
+  shift.wait(300)
+  before = shift.showers[0].visit?.bather else panic("nobody is here")
+  expect before.guest.name == "Fern" and before.reaction() is :trickle
+
+  cured_by = before.ticks_here + 30
+  shift.turn(0, :hot, 1)
+  shift.turn(0, :cold, 1)
+  fern = shift.visit_by("Fern")
+  expect fern.samples[cured_by - 1..].all(sample => sample.reaction is not :trickle)
+}
