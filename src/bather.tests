@@ -1,3 +1,5 @@
+import random
+
 fn newcomer() -> Bather {
   Bather.new(Guest { name: "Mabel", ideal: 38_00, tolerance: 1_50, stay: 600 })
 }
@@ -113,4 +115,73 @@ test "the last portion runs off after a second and a half" {
   }
 
   expect ticks == 15
+}
+
+// Passes one tick.
+fn Bather.splash(edit self, temperature: Temperature, portions: Size) {
+  @bathe(List.filled(portions, Portion { temperature, sent_at: 0 }))
+}
+
+test "at just six portions in two seconds, a complaint of a trickle neither starts nor stops" {
+  (first_gap, opinion) = each((1, Reaction.content), (10, Reaction.trickle))
+  var bather = newcomer()
+  bather.soak(38_00, each(20, 100), first_gap)
+  for tick in 0..400 {
+    bather.splash(38_00, if tick % 10 is 0 | 3 | 6 { 1 } else { 0 })
+    expect bather.reaction() == opinion
+  }
+}
+
+// What each of these does to a newcomer, if there's enough of it.
+table Warmth | temperature: Temperature | reaction: Reaction {
+  icy        | 20_00                    | :freezing
+  cool       | 35_00                    | :chilly
+  right      | 38_00                    | :content
+  warm       | 41_00                    | :too_warm
+  boiling    | 50_00                    | :scalded
+}
+
+type Gap = Int where 0 <= it <= 20
+type Handful = Int where 1 <= it <= 5
+
+// Some ticks with no water, and then one in which portions land.
+data Splash { gap: Gap, portions: Handful, warmth: Warmth }
+
+// Keeps the whole history of what has landed, and works out each reaction from that.
+fn expect_true_reactions(splashes: [Splash]) {
+  var bather = newcomer(), history = List<Size>(), last: Warmth? = none, is_trickle = false
+  for splash in splashes {
+    for portions in List.filled(splash.gap, Size(0)) + [splash.portions] {
+      bather.splash(splash.warmth.temperature, portions)
+      history.push(portions)
+      if portions > 0 { last = splash.warmth }
+
+      in_two_seconds = history.last_items(20).sum()
+      if history.size >= 20 and in_two_seconds <= 5 { is_trickle = true }
+      if history.size >= 20 and in_two_seconds >= 7 { is_trickle = false }
+
+      expected: Reaction = if last is some(warmth) and history.last_items(15).sum() > 0 {
+        if is_trickle and warmth is not :icy | :boiling { :trickle } else { warmth.reaction }
+      } else {
+        :dry
+      }
+
+      expect bather.reaction() == expected
+    }
+  }
+}
+
+test "a trickle goes by the last two seconds' portions, however they land" (
+  splashes: List<Splash>,
+) {
+  expect_true_reactions(splashes)
+}
+
+test "so it does through a long visit that's always near the limit" {
+  var rng = random.new(each(1..=20))
+  expect_true_reactions(List.filled_by(200, _ => Splash {
+    gap: if rng.below(20) == 0 { rng.between(10, 20) } else { rng.below(5) },
+    portions: if rng.below(10) == 0 { 2 } else { 1 },
+    warmth: Warmth.all[rng.below(5)],
+  }))
 }

@@ -78,3 +78,34 @@ test "pushing a valve against its stop isn't a turn" {
   shower.turn(:hot, 1)
   expect shower.portions_until_turn == 0
 }
+
+// Sends this many drops in each tick, at just the temperature that the pipe was standing at.
+fn Shower.send(edit self, drops: Size, ticks: Size) {
+  for now in 1..=ticks {
+    @run(Water { drops, temperature: standing_temperature }, no_water, now)
+  }
+}
+
+// 300 drops a tick is three portions a second.
+test "after two seconds of any steady flow, a bather changes their mind once at most, and rightly" {
+  flow = each(0..=400)
+  (first_flow, first_ticks) = each((0, 0), (0, 33), (210, 57), (299, 100), (301, 7), (4500, 41))
+  var shower = Shower.new(20)
+  shower.admit(Guest { name: "Mabel", ideal: standing_temperature, tolerance: 1_50, stay: 600 })
+  shower.send(first_flow, first_ticks)
+  shower.send(flow, 500)
+
+  // A dry bather doesn't say what they think of the flow.
+  var opinions = shower.samples()[first_ticks + 19..]
+    .map(sample => sample.reaction)
+    .filter(reaction => reaction is not :dry)
+  opinions.dedup()
+  match opinions {
+    [] => expect flow < 2
+    [:content] => expect flow >= 300
+    [:trickle] => expect flow <= 300
+    [:content, :trickle] => expect 250 < flow < 300
+    [:trickle, :content] => expect 300 < flow < 350
+    else => panic("they changed their mind {opinions.size - 1} times")
+  }
+}
