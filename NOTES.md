@@ -2,10 +2,9 @@
 
 ## Open questions
 The spec doesn't settle these, so the game does what each one says first.
-1. **Should a bather make up their mind faster about a trickle?** Near three portions a second, which is what H2 and C2 give a lone shower, they're slow and they dither. At 2.9 they take 22 seconds to complain, and flip between "Just right" and "More water!" some 40 times. After a trickle, they go on complaining for 19 seconds at 3.1. Going by the last two seconds' flow would steady them, but would change some tips.
-2. **Should a yelp always color the chart's line?** A cell has the color of its last tick, so a heading can count a yelp that the line doesn't show. In shifts 1 to 100, played patiently, that lost a yelp's color in 3 of the 388 charts with yelps. A cell could take its worst reaction, but brief shocks would then look longer.
-3. **Should the game be playable without color?** With NO_COLOR it runs, but the pipes give no hint of the temperature, a chart's green rows look plain, and its two lines look alike. That would need a second set of characters.
-4. **Should wide valves always lose?** Patience with wide valves does as well as with moderate ones, or better, in 83 of the 9,999 shifts, first in shift 86. A smaller boiler would punish it more, and everyone else too.
+1. **Should a yelp always color the chart's line?** A cell has the color of its last tick, so a heading can count a yelp that the line doesn't show. In shifts 1 to 100, played patiently, that lost a yelp's color in 3 of the 388 charts with yelps. A cell could take its worst reaction, but brief shocks would then look longer.
+2. **Should the game be playable without color?** With NO_COLOR it runs, but the pipes give no hint of the temperature, a chart's green rows look plain, and its two lines look alike. That would need a second set of characters.
+3. **Should wide valves always lose?** Patience with wide valves does as well as with moderate ones, or better, in 83 of the 9,999 shifts, first in shift 86. A smaller boiler would punish it more, and everyone else too.
 
 ## Rules that must always hold
 1. Water leaves each pipe in the order it entered, in whole measured portions. No portion is lost, made up or changed on the way.
@@ -17,6 +16,7 @@ The spec doesn't settle these, so the game does what each one says first.
 7. Every guest is announced from ten seconds before they arrive, or from the start of the shift, until they arrive.
 8. On a chart, no green row holds a temperature that the bather would complain of, and no plain row holds one that's strictly inside their range.
 9. No temperature is shown as a number during a shift, since a thermometer would make the delay harmless. There's only the color of the water, and what the bathers say.
+10. Once a bather's flow has been steady for two seconds, they change their mind about a trickle once at most, for as long as it stays steady. Such a change is to a trickle only below three portions a second, and from one only above three.
 
 ## Other rules
 - A shift has twelve guests, and ends when the last one leaves. Its number decides who comes, when and where. Shift 9999 is followed by shift 1.
@@ -29,7 +29,8 @@ The spec doesn't settle these, so the game does what each one says first.
 - Water is drawn in eight colors, from blue through cyan and yellow to red. Below 38° it's on the blue side. A terminal with 16 colors shows just those four, which change at 25°, 38° and 46°.
 - A change in pressure is felt at once, as portions come faster or slower. Only temperature has to travel.
 - A guest wants 33° to 43°, give or take 1.25° to 2°, and means to stay 42 to 56 seconds. They yelp at water that's more than 3° outside that range.
-- Under three portions a second, a bather complains of a trickle, and the less there is, the sooner: after two seconds or so at two portions, and five at two and a half. After a second and a half with none, they're dry.
+- A bather arrives with no complaint of the flow. Once they've been there for two seconds, they go by the portions of the last two seconds, at each tick. Five or fewer is a trickle, seven or more isn't, and at six they keep their opinion. They keep count while they're testing the water, yelping or dry.
+- After a second and a half with no portion, a bather is dry. Being dry or yelping comes before a trickle, and a trickle before a mild complaint of the temperature.
 - For their first eight seconds a bather only tests the water. They comment on it, but lose no patience, earn no tip and add no yelp to the count.
 - A bather storms out after 36 seconds of grumbling, or 18 of yelping or being dry. Comfort wins their patience back.
 - A bather tips ten cents for each second of comfort, or nothing if they storm out. The rank goes by the share of the possible tips, and rises at 20%, 45%, 65% and 80%.

@@ -40,19 +40,20 @@ pub const max_patience = 360
 // After this long with no portion, the last one has run off.
 const ticks_to_dry = 15
 
-// Each portion wets the bather, and each tick some runs off, so it takes three portions a second
-// to keep them wet. They complain of a trickle only once it has lasted a while.
-const max_wetness = 50
-const wetness_per_portion = 10
-const runoff_per_tick = 3
-const trickle_wetness = 20
+// A bather judges the flow by the portions of the last two seconds. Fewer than six is a trickle,
+// and more isn't. A steady flow's count wavers by one, so at just six they keep their opinion.
+const flow_ticks = 2 * ticks_per_second
+const borderline_portions = 6
 
 pub type Bather {
   pub readonly guest: Guest,
   // The last portion that reached them, unless it has run off.
   pub readonly felt: Portion? = none,
   ticks_since_water: Size = 0,
-  wetness: Size = max_wetness,
+  // How many portions landed in each of the last ticks, oldest first.
+  recent: [Size; flow_ticks] = [0; flow_ticks],
+  // Being dry or yelping hides this opinion, but doesn't change it.
+  finds_trickle: Bool = false,
   pub readonly ticks_here: Size = 0,
   pub readonly patience: Size = max_patience,
   pub readonly content_ticks: Size = 0,
@@ -112,7 +113,7 @@ pub fn Bather.reaction(self) -> Reaction {
   excess = portion.temperature - @guest.ideal
   if excess.abs() > @guest.tolerance + yelp_margin {
     if excess > 0 { :scalded } else { :freezing }
-  } else if @wetness < trickle_wetness {
+  } else if @finds_trickle {
     :trickle
   } else if excess.abs() > @guest.tolerance {
     if excess > 0 { :too_warm } else { :chilly }
@@ -143,6 +144,7 @@ pub fn Bather.bathe(edit self, landed: [Portion]) {
   counted_before = if @is_testing() { none } else { some(@reaction()) }
   @feel(landed)
   @ticks_here += 1
+  @judge_flow(landed.size)
   if @is_testing() { return }
 
   reaction = @reaction()
@@ -159,12 +161,20 @@ pub spec fn Bather.bathed_in(self, landed: [Portion]) -> Bather {
 }
 
 fn Bather.feel(edit self, landed: [Portion]) {
-  @wetness = (@wetness + landed.size * wetness_per_portion - runoff_per_tick).clamp(0, max_wetness)
   if landed.last() is some(portion) {
     @felt = portion
     @ticks_since_water = 0
   } else {
     @ticks_since_water += 1
     if @ticks_since_water >= ticks_to_dry { @felt = none }
+  }
+}
+
+fn Bather.judge_flow(edit self, portions: Size) {
+  @recent.rotate_left(1)
+  @recent[flow_ticks - 1] = portions
+  count = @recent.sum()
+  if @ticks_here >= flow_ticks and count != borderline_portions {
+    @finds_trickle = count < borderline_portions
   }
 }

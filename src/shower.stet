@@ -150,7 +150,7 @@ pub fn Shower.run(edit self, hot: Water, cold: Water, now: Size) {
   claim if pushed == 0 { @felt() == old @felt() or @felt() is none }
   claim if 0 < pushed <= waiting.size and @visit is not none { @felt() == waiting[pushed - 1] }
 
-  // Their wetness, patience and tip go by those portions too, and by nothing else.
+  // Their view of the flow, patience and tip go by those portions too, and by nothing else.
   claim if pushed <= waiting.size and old @visit is some(before) and @visit is some(after) {
     after.follows(before, old @pipe, @valves, blend(hot, cold))
   }
