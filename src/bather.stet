@@ -51,9 +51,9 @@ pub type Bather {
   pub readonly felt: Portion? = none,
   ticks_since_water: Size = 0,
   // How many portions landed in each of the last ticks, oldest first.
-  recent: [Size; flow_ticks] = [0; flow_ticks],
+  pub readonly recent: [Size; flow_ticks] = [0; flow_ticks],
   // Being dry or yelping hides this opinion, but doesn't change it.
-  finds_trickle: Bool = false,
+  pub readonly finds_trickle: Bool = false,
   pub readonly ticks_here: Size = 0,
   pub readonly patience: Size = max_patience,
   pub readonly content_ticks: Size = 0,
@@ -63,7 +63,7 @@ pub type Bather {
   claim @content_ticks <= max(@ticks_here - testing_ticks, 0)
 
 pub fn Bather.new(take guest: Guest) -> Bather {
-  claim result.felt is none
+  claim result.felt is none and not result.finds_trickle
   claim result.guest == guest and result.ticks_here == 0
 
   Bather { guest }
@@ -109,6 +109,9 @@ pub fn Bather.reaction(self) -> Reaction {
       and (result is :trickle or (result is :content) == (outside <= 0))
   }
 
+  // They speak of a trickle just when they find one, unless they're dry or yelping.
+  claim (result is :trickle) == (@finds_trickle and result is not :dry and not result.is_yelp)
+
   portion = @felt else return :dry
   excess = portion.temperature - @guest.ideal
   if excess.abs() > @guest.tolerance + yelp_margin {
@@ -128,6 +131,12 @@ pub fn Bather.bathe(edit self, landed: [Portion]) {
   claim if landed.is_empty() { @felt == old @felt or @felt is none } else { @felt == landed.last() }
 
   claim @ticks_here == old @ticks_here + 1 and @guest == old @guest
+
+  // From two seconds on, five portions or fewer in that time are a trickle, and seven or more
+  // aren't.
+  claim @recent[..] == (old @recent)[1..] + [landed.size]
+  claim @finds_trickle
+    == if @ticks_here < 20 or @recent.sum() == 6 { old @finds_trickle } else { @recent.sum() <= 5 }
 
   // Nothing counts for eight seconds. After that, only comfort earns a tip or wins patience back,
   // and anything else wears it down.
