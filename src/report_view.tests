@@ -1,6 +1,6 @@
 import random
 import extra/tui { Color }
-import ./bather { Guest }
+import ./bather { Guest, Reaction }
 import ./helpers { ChartRow, Look, chart_bars, chart_rows }
 import ./roster { Booking, ShowerIndex }
 import ./shower { Sample, Shower, Valve }
@@ -227,4 +227,36 @@ test "a bather who was only ever cold has no contentment in their line" {
   colors = chart_rows(report(19, "Mabel")).flat_map(row => row.lines)
   expect colors.has(paint.reaction_style(:freezing).color)
   expect not colors.has(paint.reaction_style(:content).color)
+}
+
+// The cells whose line is in this reaction's color, as degrees and a column, from the bottom up.
+fn cells_in(frame: Frame, reaction: Reaction) -> List<(Int, Int)> {
+  var cells = List<(Int, Int)>()
+  for row in chart_rows(frame) {
+    for column, color in row.lines {
+      if color == paint.reaction_style(reaction).color { cells.push((row.degrees, column)) }
+    }
+  }
+
+  cells
+}
+
+test "a brief yelp shows in the line, as well as in the heading" {
+  frame = report(95, "Dmitri")
+  lines = frame.text().lines().map(line => "{line.trim()}")
+  expect lines[0].ends_with("Tips $7.59 of $50.60")
+  expect lines[1] == "9 yelps, 9 stormed out, and 48% left in the boiler."
+  expect lines[3].ends_with("shower 5, 2 yelps")
+
+  // Of 40.8 seconds, he freezes from 32.3 to 33, and from 38.2 on.
+  expect cells_in(frame, :freezing) == [(32, 38), (32, 44), (32, 45), (32, 46), (32, 47)]
+}
+
+test "a yelp that isn't counted shows too, right to its end" {
+  frame = report(95, "Agnes")
+  expect frame.text().contains("shower 2, 0 yelps")
+
+  // A column is a second, and she freezes for four and a half.
+  expect cells_in(frame, :freezing) == [(28, 0), (28, 1), (28, 2), (28, 3), (28, 4)]
+  expect cells_in(frame, :content).first_items(2) == [(30, 4), (32, 4)]
 }
