@@ -4,7 +4,7 @@ import ./bather { Guest, Reaction }
 import ./helpers { ChartRow, Look, chart_bars, chart_rows }
 import ./roster { Booking, ShowerIndex }
 import ./shower { Sample, Shower, Valve }
-import ./water { Water }
+import ./water { Temperature, Water }
 
 // The report on a shift in which no valve was touched, with this bather chosen.
 fn report(number: ShiftNumber, name: Str) -> Frame {
@@ -115,38 +115,52 @@ fn nearest_row(rows: [ChartRow], temperature: Int) -> Int {
     else panic("it has no rows")
 }
 
-// Paints a line over the cells, a tick at a time. Each tick is joined to the one before.
-fn trace_line(edit cells: List<List<Color?>>, rows: [ChartRow], ticks: [(Int?, Color)]) {
-  for tick, (temperature, color) in ticks {
-    row = nearest_row(rows, temperature else continue)
-    from = if tick > 0 and ticks[tick - 1].0 is some(before) {
-      nearest_row(rows, before)
-    } else {
-      row
-    }
-
-    for crossed in min(from, row)..=max(from, row) {
-      cells[crossed][tick * 48 / ticks.size] = color
-    }
+// The rows that a line crosses in a tick, on its way from the tick before.
+fn rows_crossed(rows: [ChartRow], temperatures: [Temperature?], tick: Size) -> List<Int> {
+  to = nearest_row(rows, temperatures[tick] else return [])
+  from = if tick > 0 and temperatures[tick - 1] is some(before) {
+    nearest_row(rows, before)
+  } else {
+    to
   }
+
+  List.filled_by((to - from).abs() + 1, step => min(from, to) + step)
 }
 
 fn expect_true_lines(frame: Frame, samples: [Sample]) {
   rows = chart_rows(frame)
+  (sent, felt) = (samples.map(each => each.sent), samples.map(each => each.felt))
+  colors = samples.map(each => paint.reaction_style(each.reaction).color)
+  columns = List.filled_by(samples.size, tick => tick * 48 / samples.size)
+  ticks = List.filled_by(samples.size, tick => tick)
+  yelps = ticks.filter(tick => samples[tick].reaction.is_yelp)
+
+  // Each coat covers the ones before. The last is for each yelp's own cell, which the line may
+  // cross on its way to the opposite yelp.
   var cells = List.filled(11, List<Color?>.filled(48, none))
-  trace_line(
-    edit cells,
-    rows,
-    samples.map(each => (each.sent.map(sent => Int(sent)), Color.numbered(243))),
-  )
-  trace_line(
-    edit cells,
-    rows,
-    samples.map(
-      each => (each.felt.map(felt => Int(felt)), paint.reaction_style(each.reaction).color)
-    ),
-  )
+  for tick in ticks {
+    for row in rows_crossed(rows, sent, tick) { cells[row][columns[tick]] = Color.numbered(243) }
+  }
+
+  for tick in ticks + yelps {
+    for row in rows_crossed(rows, felt, tick) { cells[row][columns[tick]] = colors[tick] }
+  }
+
+  for tick in yelps {
+    if felt[tick] is some(peak) { cells[nearest_row(rows, peak)][columns[tick]] = colors[tick] }
+  }
+
   for at, row in rows { expect row.lines == cells[at] }
+}
+
+// Every tick of every yelp can be seen in its own color, at its temperature and its time.
+fn expect_every_yelp(frame: Frame, samples: [Sample]) {
+  rows = chart_rows(frame)
+  for tick, sample in samples {
+    if not sample.reaction.is_yelp { continue }
+    row = nearest_row(rows, sample.felt else panic("a dry bather yelped"))
+    expect rows[row].lines[tick * 48 / samples.size] == paint.reaction_style(sample.reaction).color
+  }
 }
 
 // Each bar is where the valve really stood in its column's time, and it moved no further then.
@@ -196,6 +210,7 @@ fn expect_true_charts(number: ShiftNumber, turns: [Turn]) {
     (guest, samples) = (record.visit.bather.guest, record.visit.samples)
     expect frame.text().contains("{guest.name} wanted") and frame.text().contains("> {guest.name}")
     expect frame.text().contains("shower {record.shower + 1}, {record.visit.bather.yelps} yelp")
+    expect_every_yelp(frame, samples)
     expect_true_lines(frame, samples)
     expect_true_bars(chart_bars(frame, "hot"), samples.map(sample => Int(sample.valves.hot)))
     expect_true_bars(chart_bars(frame, "cold"), samples.map(sample => Int(sample.valves.cold)))
@@ -221,6 +236,25 @@ test "so does every chart of a shift in which the valves never rest" {
   })
 
   expect_true_charts(7, turns)
+}
+
+// A portion lands in each tick, and often at a quite different temperature from the last. So
+// freezing and scalding share columns with each other, and with everything else.
+test "every yelp shows, however wildly the water swings" {
+  (ideal, swing) = (each(33..=43) * 1_00, each(5_00, 9_00, 19_00))
+  var rng = random.new(ideal + swing), stall = Shower.new(1), temperature: Temperature = ideal
+  stall.admit(Guest { name: "Mabel", ideal, tolerance: 1_25, stay: 560 })
+  for tick in 1..=rng.between(260, 560) {
+    if rng.below(3) == 0 { temperature = ideal + rng.between(-swing, swing) }
+    stall.run(Water { drops: 1000, temperature }, Water { drops: 0, temperature }, tick)
+  }
+
+  visit = stall.visit else panic("nobody is here")
+  var frame = Frame.new(chart_view.size)
+  chart_view.draw(edit frame, visit)
+  expect visit.bather.yelps > 0
+  expect_every_yelp(frame, visit.samples)
+  expect_true_lines(frame, visit.samples)
 }
 
 test "a bather who was only ever cold has no contentment in their line" {
