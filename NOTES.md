@@ -2,9 +2,8 @@
 
 ## Open questions
 The spec doesn't settle these, so the game does what each one says first.
-1. **Should a yelp always color the chart's line?** A cell has the color of its last tick, so a heading can count a yelp that the line doesn't show. In shifts 1 to 100, played patiently, that lost a yelp's color in 3 of the 388 charts with yelps. A cell could take its worst reaction, but brief shocks would then look longer.
-2. **Should the game be playable without color?** With NO_COLOR it runs, but the pipes give no hint of the temperature, a chart's green rows look plain, and its two lines look alike. That would need a second set of characters.
-3. **Should wide valves always lose?** Patience with wide valves does as well as with moderate ones, or better, in 83 of the 9,999 shifts, first in shift 86. A smaller boiler would punish it more, and everyone else too.
+1. **Should the game be playable without color?** With NO_COLOR it runs, but the pipes give no hint of the temperature, a chart's green rows look plain, and its two lines look alike. That would need a second set of characters.
+2. **Should wide valves always lose?** Patience with wide valves does as well as with moderate ones, or better, in 83 of the 9,999 shifts, first in shift 86. A smaller boiler would punish it more, and everyone else too.
 
 ## Rules that must always hold
 1. Water leaves each pipe in the order it entered, in whole measured portions. No portion is lost, made up or changed on the way.
@@ -17,6 +16,7 @@ The spec doesn't settle these, so the game does what each one says first.
 8. On a chart, no green row holds a temperature that the bather would complain of, and no plain row holds one that's strictly inside their range.
 9. No temperature is shown as a number during a shift, since a thermometer would make the delay harmless. There's only the color of the water, and what the bathers say.
 10. Once a bather's flow has been steady for two seconds, they change their mind about a trickle once at most, for as long as it stays steady. Such a change is to a trickle only below three portions a second, and from one only above three.
+11. Every yelp shows on the bather's chart, in its own color, where and when it happened.
 
 ## Other rules
 - A shift has twelve guests, and ends when the last one leaves. Its number decides who comes, when and where. Shift 9999 is followed by shift 1.
@@ -38,5 +38,7 @@ The spec doesn't settle these, so the game does what each one says first.
 - Valves can't be turned during a pause. A terminal that's too small pauses the shift, and then only Q and Y work.
 - A chart's row that only touches an end of the bather's range is plain. On a coarse scale, even the ideal's row can be dim.
 - A chart's column covers about a second, and shows the valve's furthest move in that time, from where it stood as the second began. If it went both ways, the smaller move doesn't show.
-- A chart's felt line is in the color of the bather's reaction. Where ticks share a cell, it has the color of the last, so a brief yelp may not show. Where both lines share a cell, only the felt one shows.
+- A chart's felt line is in the color of the bather's reaction. Where both lines share a cell, only the felt one shows.
+- A cell that stands for a tick of yelping has that yelp's color, even in the first eight seconds, so a brief shock can look up to a column longer at each end. Any other cell has the color of its last tick.
+- The rise or fall that leads to a tick is part of that tick. But where the way to one yelp crosses the cell in which the opposite yelp was felt, that cell keeps its color.
 - Nothing is saved between runs.

@@ -65,7 +65,7 @@ spec fn Scale.fits(self, temperature: Temperature?) -> Bool {
   2 * (degrees - @ideal).abs() < temperature_rows * @step
 }
 
-fn Scale.point(self, temperature: Temperature?, style: Style) -> Point? {
+fn Scale.point(self, temperature: Temperature?, style: Style, is_alert: Bool = false) -> Point? {
   claim (result is none) == (temperature is none)
 
   // The point is on the chart, in a row that holds its temperature.
@@ -74,11 +74,11 @@ fn Scale.point(self, temperature: Temperature?, style: Style) -> Point? {
       and @fits(degrees)
       and @step % 2 == 0 {
     row = temperature_rows - 1 - point.height / dots_per_row
-    point.style == style and row >= 0 and @holds(row, degrees)
+    point.style == style and point.is_alert == is_alert and row >= 0 and @holds(row, degrees)
   }
 
   above_bottom = (try temperature) - @ideal + temperature_rows * @step / 2
-  Point { height: above_bottom * dots_per_row / @step, style }
+  Point { height: above_bottom * dots_per_row / @step, style, is_alert }
 }
 
 // The temperature that a row is labeled with.
@@ -152,8 +152,10 @@ fn draw_temperatures(edit frame: Frame, visit: Visit) {
   }
 
   sent = visit.samples.map(sample => scale.point(sample.sent, sent_style))
-  felt =
-    visit.samples.map(sample => scale.point(sample.felt, paint.reaction_style(sample.reaction)))
+  felt = visit.samples.map(sample => {
+    scale.point(sample.felt, paint.reaction_style(sample.reaction), sample.reaction.is_yelp)
+  })
+
   shades = List.filled_by(temperature_rows, row => scale.shade(row, visit.bather.guest))
   var area = Frame.new((plot_columns, temperature_rows))
   for row, shade in shades {

@@ -9,10 +9,14 @@ const blank_braille = 0x2800
 // The bit for each dot of a character, by its row from the top and then its column.
 const dot_bits: [[u8; 2]; 4] = [[0x01, 0x08], [0x02, 0x10], [0x04, 0x20], [0x40, 0x80]]
 
-// `height` is in dots above the bottom of the plot.
-pub data Point { height: Size, style: Style }
+// `height` is in dots above the bottom of the plot. An alert's style covers that of other points.
+pub data Point { height: Size, style: Style, is_alert: Bool = false }
 
-data Cell { dots: u8 = 0, style: Style = Style {} }
+// A cell has one style, which is the last of its highest layer. The line that leads to one alert
+// can cross another, and mustn't hide it.
+type Layer = ordinary | way_to_alert | alert
+
+data Cell { dots: u8 = 0, style: Style = Style {}, layer: Layer = :ordinary }
 
 pub type Plot { lines: List<List<Cell>> }
 
@@ -25,12 +29,18 @@ pub fn Plot.new(columns: Size, rows: Size, points: [Point?]) -> Plot {
   width = columns * dots_per_column
   var previous: Size? = none
   for at, point in points {
-    if point is some(Point { height, style }) {
+    if point is some(Point { height, style, is_alert }) {
       from = previous else height
       left = at * width / points.size
       right = (at + 1) * width / points.size
-      for y in min(from, height)..=max(from, height) { plot.set(left, y, style) }
-      for x in left..right { plot.set(x, height, style) }
+      (way, end): (Layer, Layer) = if is_alert {
+        (:way_to_alert, :alert)
+      } else {
+        (:ordinary, :ordinary)
+      }
+
+      for y in min(from, height)..=max(from, height) { plot.set(left, y, style, way) }
+      for x in left..max(right, left + 1) { plot.set(x, height, style, end) }
     }
 
     previous = point?.height
@@ -39,11 +49,11 @@ pub fn Plot.new(columns: Size, rows: Size, points: [Point?]) -> Plot {
   plot
 }
 
-fn Plot.set(edit self, x: Size, y: Size, style: Style) {
+fn Plot.set(edit self, x: Size, y: Size, style: Style, layer: Layer) {
   from_top = @lines.size * dots_per_row - 1 - y
   edit cell = @lines[from_top / dots_per_row][x / dots_per_column]
   cell.dots |= dot_bits[from_top % dots_per_row][x % dots_per_column]
-  cell.style = style
+  if Int(layer) >= Int(cell.layer) { cell = Cell { ..cell, style, layer } }
 }
 
 // Leaves the frame as it was wherever there are no dots.
