@@ -43,3 +43,9 @@ test "the title says what each valve does to the other showers, wherever the val
     .lower_ascii()
     .contains("more {valve.name} here {if change > 0 { "warms" } else { "cools" }} them")
 }
+
+test "a blank line comes between the advice and the keys" {
+  lines = title().lines().map(line => "{line.trim()}")
+  last = lines.find_where(line => line.starts_with("Wide valves")) else panic("it isn't there")
+  expect lines[last + 1] == "" and lines[last + 2].ends_with("to choose a shower")
+}
