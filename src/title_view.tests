@@ -49,3 +49,20 @@ test "a blank line comes between the advice and the keys" {
   last = lines.find_where(line => line.starts_with("Wide valves")) else panic("it isn't there")
   expect lines[last + 1] == "" and lines[last + 2].ends_with("to choose a shower")
 }
+
+test "whatever the advice says, each part of the title is whole and stands apart" {
+  lines = title().lines().map(line => "{line.trim()}")
+  parts = lines.split_where(line => line.is_empty()).filter(part => not part.is_empty())
+
+  // The first two are the banner and the pipe.
+  expect parts[2..].map(part => part.join("\n")).join("\n\n") == """
+    {story}
+
+    ←→ or 1-5 to choose a shower
+    W/S for more or less hot   E/D for more or less cold
+
+    Press Space to start shift 1
+
+    Q quit
+    """
+}
