@@ -35,8 +35,8 @@ pub fn draw(edit frame: Frame, number: ShiftNumber) {
   }
 
   for row, line in story.lines() { frame.put(margin, 8 + row, line, paint.plain) }
-  paint.put_keys(edit frame, margin, 17, [("←→", "or 1-5 to choose a shower")])
-  paint.put_keys(edit frame, margin, 18, [
+  paint.put_keys(edit frame, margin, 18, [("←→", "or 1-5 to choose a shower")])
+  paint.put_keys(edit frame, margin, 19, [
     ("W/S", "for more or less hot"),
     ("E/D", "for more or less cold"),
   ])
