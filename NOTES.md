@@ -1,9 +1,7 @@
 # Notes
 
 ## Open questions
-The spec doesn't settle these, so the game does what each one says first.
-1. **Should the game be playable without color?** With NO_COLOR it runs, but the pipes give no hint of the temperature, a chart's green rows look plain, and its two lines look alike. That would need a second set of characters.
-2. **Should wide valves always lose?** Patience with wide valves does as well as with moderate ones, or better, in 83 of the 9,999 shifts, first in shift 86. A smaller boiler would punish it more, and everyone else too.
+None.
 
 ## Rules that must always hold
 1. Water leaves each pipe in the order it entered, in whole measured portions. No portion is lost, made up or changed on the way.
@@ -25,6 +23,7 @@ The spec doesn't settle these, so the game does what each one says first.
 - A valve has 12 notches, and stays where it was left. An empty stall draws no water, but its valves can be set for the next guest.
 - Pipes start the shift full of water at 28°. Water doesn't cool in a pipe, so a new bather first gets what was mixed for the last one.
 - The cold main is at 14°. The boiler cools from 64° to 52° as it drains, and once it's empty there's only cold water.
+- Wide valves needn't always lose, and in a few shifts they do as well as moderate ones.
 - The hot main is weaker than the cold, so an arrival usually cools the other showers, and a departure warms them.
 - Water is drawn in eight colors, from blue through cyan and yellow to red. Below 38° it's on the blue side. A terminal with 16 colors shows just those four, which change at 25°, 38° and 46°.
 - A change in pressure is felt at once, as portions come faster or slower. Only temperature has to travel.
