@@ -1,7 +1,7 @@
 # Notes
 
 ## Open questions
-None.
+1. **Should a yelp have a color of its own on a terminal with only 16?** There, freezing and chilly are both cyan, and scalded and too warm are both red, so on a chart only bold sets a yelp apart. Other colors would cure that, but would also change the stalls and the charts in 256 colors, so the game keeps these.
 
 ## Rules that must always hold
 1. Water leaves each pipe in the order it entered, in whole measured portions. No portion is lost, made up or changed on the way.
