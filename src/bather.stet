@@ -180,7 +180,7 @@ fn Bather.feel(edit self, landed: [Portion]) {
 }
 
 fn Bather.judge_flow(edit self, portions: Size) {
-  @recent.rotate_left(1)
+  @recent.copy_items(from: 1, to: 0, n: flow_ticks - 1)
   @recent[flow_ticks - 1] = portions
   count = @recent.sum()
   if @ticks_here >= flow_ticks and count != borderline_portions {
