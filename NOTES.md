@@ -1,8 +1,5 @@
 # Notes
 
-## Open questions
-1. **Should a yelp have a color of its own on a terminal with only 16?** There, freezing and chilly are both cyan, and scalded and too warm are both red, so on a chart only bold sets a yelp apart. Other colors would cure that, but would also change the stalls and the charts in 256 colors, so the game keeps these.
-
 ## Rules that must always hold
 1. Water leaves each pipe in the order it entered, in whole measured portions. No portion is lost, made up or changed on the way.
 2. The available flow is shared according to all the open valves. The showers never get more than there is, a shut valve gets nothing, and opening one valve never gives another more.
@@ -15,6 +12,8 @@
 9. No temperature is shown as a number during a shift, since a thermometer would make the delay harmless. There's only the color of the water, and what the bathers say.
 10. Once a bather's flow has been steady for two seconds, they change their mind about a trickle once at most, for as long as it stays steady. Such a change is to a trickle only below three portions a second, and from one only above three.
 11. Every yelp shows on the bather's chart, in its own color, where and when it happened.
+12. A complaint is never blamed on anything that happened after its water left the valves, or on a turn at an empty stall.
+13. Every time, temperature, valve and change in the report is what really happened.
 
 ## Other rules
 - A shift has twelve guests, and ends when the last one leaves. Its number decides who comes, when and where. Shift 9999 is followed by shift 1.
@@ -40,4 +39,19 @@
 - A chart's felt line is in the color of the bather's reaction. Where both lines share a cell, only the felt one shows.
 - A cell that stands for a tick of yelping has that yelp's color, even in the first eight seconds, so a brief shock can look up to a column longer at each end. Any other cell has the color of its last tick.
 - The rise or fall that leads to a tick is part of that tick. But where the way to one yelp crosses the cell in which the opposite yelp was felt, that cell keeps its color.
+- In 256 colors, a dim row is one solid shade. With fewer, that shade can't be told from the background, so the row is stippled.
+- A chart's cursor stands on one tick, and moves by a second, as far as the first or last. A chart always opens on its first complaint, or else its first tick, which is 0.0s.
+- A complaint begins when a bather feels a portion that's chilly, freezing, too warm or scalding for them, and the one that they felt before it, if any, wasn't in that grade. That holds while they're testing the water, while a trickle hides it, and across a dry spell.
+- If several portions land in one tick, the bather feels only the last.
+- The readout gives the cursor's time, the reaction and the exact temperature felt, how long before that the portion's last drop left the valves, and where they stood then. Standing water has no such time or valves, and a dry bather has no portion.
+- The cursor's column is marked, and so is the one where its portion left, if that's within the visit. Neither mark hides a line, a bar or a sign.
+- A change is a turn at a stall in use, or an arrival or departure at a stall with a valve open. It belongs to the first tick whose water it affects, so a departure belongs to the tick after the bather's last. Turns at one stall between two ticks are one change, or none if they cancel.
+- A stall is empty until its bather's first tick, and from the end of their last. So a turn just before an arrival or just after a departure is no change.
+- A chart's strip marks each change at another stall during the visit. A column has the sign for a mixture only if its changes are of different kinds.
+- A complaint's cause is the first of these that applies:
+  1. The portion was standing water.
+  2. It was all mixed before they came. It's left over from the bather who was there for its last drop.
+  3. The portion that they felt before it held any water from before they came, so this is the first of their own.
+  4. The changes after the tick of that earlier portion's first drop, up to and including the tick of this one's last. Their own stall's come first, and the rest go by time and then by shower. The first two are shown, and the others are counted.
+  5. Nothing changed but the boiler.
 - Nothing is saved between runs.
