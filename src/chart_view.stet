@@ -1,4 +1,5 @@
 // One visit's chart: the temperatures above, and the valves below on the same time axis.
+import colors { ColorSupport }
 import extra/tui { Frame, Style }
 import ./bather { Bather, Guest }
 import ./mains { Notch, max_notch }
@@ -33,11 +34,16 @@ const sent_style = Style { color: :numbered(243) }
 const wanted_color: tui.Color = :numbered(22)
 
 // Whether all, part or none of a row is in the bather's range. Neither 16 nor 256 colors have a
-// darker green, and the lines would be lost on a brighter one, so a dim row is stippled.
-table Shade | background: tui.Color | filler: Str {
-  green     | wanted_color          | " "
-  dim       | :numbered(235)        | "░"
-  plain     | :usual                | " "
+// darker green, and the lines would be lost on a brighter one, so a dim row is gray.
+table Shade | background: tui.Color {
+  green     | wanted_color
+  dim       | :numbered(235)
+  plain     | :usual
+}
+
+// With fewer than 256 colors, that gray looks just like a plain row, so it's stippled.
+fn Shade.filler(self, palette: ColorSupport) -> Str {
+  if self is :dim and palette is not :ansi256 | :true_color { "░" } else { " " }
 }
 
 fn Shade.style(self) -> Style { Style { color: wanted_color, background: @background } }
@@ -120,10 +126,10 @@ pub proof fn labels_are_even(scale: Scale, row: Row) {
   claim if row > 0 { scale.label(row - 1) == scale.label(row) + scale.step }
 }
 
-pub fn draw(edit frame: Frame, visit: Visit) {
+pub fn draw(edit frame: Frame, visit: Visit, palette: ColorSupport) {
   require not visit.samples.is_empty()
 
-  draw_temperatures(edit frame, visit)
+  draw_temperatures(edit frame, visit, palette)
   draw_time_axis(edit frame, visit.samples.size)
 
   hot = visit.samples.map(sample => sample.valves.hot)
@@ -133,13 +139,13 @@ pub fn draw(edit frame: Frame, visit: Visit) {
 
   frame.put(plot_left, legend_row, "⠒⠒ felt  ", paint.reaction_style(:content))
   frame.append("⠒⠒ sent  ", sent_style)
-  frame.append(Shade.green.filler.repeat(2), Shade.green.style())
+  frame.append(Shade.green.filler(palette).repeat(2), Shade.green.style())
   frame.append(" wanted  ", paint.quiet)
-  frame.append(Shade.dim.filler.repeat(2), Shade.dim.style())
+  frame.append(Shade.dim.filler(palette).repeat(2), Shade.dim.style())
   frame.append(" partly  ▄▆ valves", paint.quiet)
 }
 
-fn draw_temperatures(edit frame: Frame, visit: Visit) {
+fn draw_temperatures(edit frame: Frame, visit: Visit, palette: ColorSupport) {
   scale = Scale.fitting(visit)
   for row in 0..temperature_rows {
     degrees = scale.label(row) / 1_00
@@ -159,7 +165,7 @@ fn draw_temperatures(edit frame: Frame, visit: Visit) {
   shades = List.filled_by(temperature_rows, row => scale.shade(row, visit.bather.guest))
   var area = Frame.new((plot_columns, temperature_rows))
   for row, shade in shades {
-    area.put(0, row, shade.filler.repeat(plot_columns), shade.style())
+    area.put(0, row, shade.filler(palette).repeat(plot_columns), shade.style())
   }
 
   Plot.new(plot_columns, temperature_rows, sent).draw(edit area, 0, 0)

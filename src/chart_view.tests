@@ -18,7 +18,7 @@ fn visit_of(ideal: Temperature, sent: [Temperature], tolerance: Tolerance = 1_50
 
 fn charted(visit: Visit) -> List<Text> {
   var frame = Frame.new(size)
-  draw(edit frame, visit)
+  draw(edit frame, visit, :ansi16)
   frame.text().lines().map(line => "{line.trim_end()}")
 }
 
@@ -69,7 +69,7 @@ test "each row is shaded by how much of it the bather wanted" (
   water: Degrees,
 ) {
   var frame = Frame.new(size)
-  draw(edit frame, visit_of(ideal * 100, [water * 100], quarters * 25))
+  draw(edit frame, visit_of(ideal * 100, [water * 100], quarters * 25), :ansi256)
   rows = chart_rows(frame)
   expect rows.size == 11
 
@@ -99,4 +99,19 @@ test "a quick turn and back shows, even just after another" {
   notches[103..108].copy_from([5, 6, 6, 6, 5])
   notches[112..119].copy_from([5, 6, 7, 7, 7, 6, 5])
   expect by_column(notches)[9..13] == [4, 6, 7, 4]
+}
+
+test "a dim row is stippled just where its gray wouldn't show" {
+  (palette, is_stippled) = each(
+    (ColorSupport.true_color, false),
+    (ColorSupport.ansi256, false),
+    (ColorSupport.ansi16, true),
+    (ColorSupport.no_color, true),
+  )
+
+  var frame = Frame.new(size)
+  draw(edit frame, visit_of(38_00, List.filled(240, Temperature(38_00))), palette)
+  rows = chart_rows(frame)
+  expect rows.count(row => row.look is :dim) == 2
+  expect rows.all(row => (row.stippled > 0) == (is_stippled and row.look is :dim))
 }

@@ -4,7 +4,13 @@ import extra/tui { Color, Frame, Run }
 pub type Look = green | dim | plain
 
 // `degrees` is the row's label, and `lines` has the color of any line in each of its columns.
-pub data ChartRow { degrees: Int, look: Look, has_felt_line: Bool, lines: List<Color?> }
+pub data ChartRow {
+  degrees: Int,
+  look: Look,
+  has_felt_line: Bool,
+  lines: List<Color?>,
+  stippled: Int,
+}
 
 // The rows of temperature, from the bottom up.
 pub fn chart_rows(frame: Frame) -> List<ChartRow> {
@@ -19,6 +25,7 @@ pub fn chart_rows(frame: Frame) -> List<ChartRow> {
       look: look_of(cells),
       has_felt_line: cells.any(is_felt_line),
       lines: cells.map(line_color),
+      stippled: cells.count(cell => cell.text == "░"),
     })
   }
 

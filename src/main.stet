@@ -25,8 +25,9 @@ const ui_options = ui.Options { uses_mouse: false, uses_alt: false }
 // Takes over the terminal, runs the view until it ends, and then puts the terminal back.
 fn run_on_screen(edit app: App) -> ui.Ending {
   (ending, received) = terminal.full_screen(time_to_stop, screen => with ScreenIo = screen.io() {
+    palette = ScreenIo.palette()
     ui.run(edit app, ui_options, (edit draft, edit provider) => with ui.View = edit provider {
-      view.show(edit draft)
+      view.show(edit draft, palette)
     })
   })
 

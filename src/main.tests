@@ -56,3 +56,16 @@ test "a whole shift runs on the clock, and ends in the report" {
   Stdin.after(4m, "q")
   expect main() == 0 and Stdout.out.contains("Menace")
 }
+
+test "the charts are drawn for the colors that the terminal has" {
+  (term, is_stippled) = each(("xterm-256color", false), ("xterm", true))
+  run_as_written()
+  Env.vars["TERM"] = term
+  Env.arguments = ["--shift", "7"]
+  Stdin.after(1s, " ")
+  Stdin.after(4m, "q")
+  expect main() == 0
+
+  (_, some(report)) = Stdout.out.cut_bytes("is over") else panic("it has no report")
+  expect report.contains("░") == is_stippled
+}

@@ -1,4 +1,5 @@
 // The screen at the end of a shift: how it went, the list of bathers, and the chosen one's chart.
+import colors { ColorSupport }
 import extra/tui { Frame }
 import ./bather { Bather }
 import ./chart_view
@@ -25,7 +26,13 @@ table rank(percent: Int) -> Str {
   else     => "Public Menace"
 }
 
-pub fn draw(edit frame: Frame, number: ShiftNumber, shift: Shift, chosen: Size) {
+pub fn draw(
+  edit frame: Frame,
+  number: ShiftNumber,
+  shift: Shift,
+  chosen: Size,
+  palette: ColorSupport,
+) {
   draw_summary(edit frame, number, shift)
   for at, record in shift.records {
     style = if at == chosen { paint.chosen } else { paint.plain }
@@ -37,7 +44,7 @@ pub fn draw(edit frame: Frame, number: ShiftNumber, shift: Shift, chosen: Size) 
   record = shift.records[chosen]
   frame.put(chart_column + 1, list_row - 1, heading(record), paint.strong)
   var chart = Frame.new(chart_view.size)
-  chart_view.draw(edit chart, record.visit)
+  chart_view.draw(edit chart, record.visit, palette)
   frame.put_frame(chart_column, list_row, chart)
 
   paint.put_keys(edit frame, 1, paint.rows - 1, keys)

@@ -16,7 +16,7 @@ fn report(number: ShiftNumber, name: Str) -> Frame {
 
 fn drawn(number: ShiftNumber, shift: Shift, chosen: Size) -> Frame {
   var frame = Frame.new((paint.columns, paint.rows))
-  draw(edit frame, number, shift, chosen)
+  draw(edit frame, number, shift, chosen, :ansi256)
   frame
 }
 
@@ -35,6 +35,12 @@ test "a bather who left the full tip stays in the band" {
 
   felt = chart_rows(frame).filter(row => row.has_felt_line)
   expect not felt.is_empty() and felt.all(row => row.look is not :plain)
+}
+
+test "in 256 colors, a dim row looks the same all along, apart from the lines' dots" {
+  row = chart_rows(report(7, "Otto")).first_where(each => each.degrees == 32) else panic("no 32°")
+  expect row.look is :dim and row.lines.any(line => line is not none)
+  expect row.stippled == 0
 }
 
 test "the band follows a coarse scale" {
@@ -251,7 +257,7 @@ test "every yelp shows, however wildly the water swings" {
 
   visit = stall.visit else panic("nobody is here")
   var frame = Frame.new(chart_view.size)
-  chart_view.draw(edit frame, visit)
+  chart_view.draw(edit frame, visit, :ansi256)
   expect visit.bather.yelps > 0
   expect_every_yelp(frame, visit.samples)
   expect_true_lines(frame, visit.samples)

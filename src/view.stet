@@ -1,4 +1,5 @@
 // Connects the app to the terminal's keys, clock and screen.
+import colors { ColorSupport }
 import extra/term_ui as ui
 import extra/tui { Frame }
 import ./app { App }
@@ -9,7 +10,7 @@ import ./title_view
 import ./water { ticks_per_second }
 
 // This runs again after every key or timer, so it changes the app only inside a handler.
-pub fn show(edit app: App) {
+pub fn show(edit app: App, palette: ColorSupport) {
   ui.with_size((columns, rows) => {
     has_room = columns >= paint.columns and rows >= paint.rows
     ui.intercept_keys(event => {
@@ -21,13 +22,13 @@ pub fn show(edit app: App) {
       true
     })
 
-    if has_room { show_game(edit app) } else { ask_for_room(edit app) }
+    if has_room { show_game(edit app, palette) } else { ask_for_room(edit app) }
   })
 }
 
-fn show_game(edit app: App) {
+fn show_game(edit app: App, palette: ColorSupport) {
   if app.screen is :working and ui.every("tick", 1s / ticks_per_second) { app.tick() }
-  ui.canvas((edit frame) => draw(edit frame, app))
+  ui.canvas((edit frame) => draw(edit frame, app, palette))
 }
 
 // Nobody can tend showers that they can't see, so the shift waits.
@@ -42,7 +43,7 @@ fn ask_for_room(edit app: App) {
   if app.screen is :working and ui.after("pause", 0s) { app.pause() }
 }
 
-fn draw(edit frame: Frame, app: App) {
+fn draw(edit frame: Frame, app: App, palette: ColorSupport) {
   var page = Frame.new((paint.columns, paint.rows))
   match app.screen {
     :title => title_view.draw(edit page, app.number)
@@ -50,7 +51,7 @@ fn draw(edit frame: Frame, app: App) {
     :paused => draw_waiting(edit page, app, "Paused.", [("Space", "carry on"), ("Q", "quit")])
     :asking_to_quit =>
       draw_waiting(edit page, app, "Leave the shift?", [("Y", "leave"), ("Space", "carry on")])
-    :report(chosen) => report_view.draw(edit page, app.number, app.shift, chosen)
+    :report(chosen) => report_view.draw(edit page, app.number, app.shift, chosen, palette)
   }
 
   // Just after a resize, the frame can be smaller than the page.

@@ -16,7 +16,7 @@ fn Game.new(number: roster.ShiftNumber = 1) -> Game {
 }
 
 fn Game.frame(edit self) -> Frame {
-  @session.render((edit provider) => with ui.View = edit provider { show(edit @app) })
+  @session.render((edit provider) => with ui.View = edit provider { show(edit @app, :ansi256) })
 }
 
 fn Game.screen(edit self) -> Text { @frame().text() }
