@@ -7,7 +7,11 @@ fn newcomer() -> Bather {
 // Lands one portion in every `gap` ticks.
 fn Bather.soak(edit self, temperature: Temperature, ticks: Size, gap: Size = 1) {
   for tick in 0..ticks {
-    if tick % gap == 0 { @bathe([Portion { temperature, sent_at: 0 }]) } else { @bathe([]) }
+    if tick % gap == 0 {
+      @bathe([Portion { temperature, begun_at: 0, sent_at: 0 }])
+    } else {
+      @bathe([])
+    }
   }
 }
 
@@ -119,7 +123,7 @@ test "the last portion runs off after a second and a half" {
 
 // Passes one tick.
 fn Bather.splash(edit self, temperature: Temperature, portions: Size) {
-  @bathe(List.filled(portions, Portion { temperature, sent_at: 0 }))
+  @bathe(List.filled(portions, Portion { temperature, begun_at: 0, sent_at: 0 }))
 }
 
 test "at just six portions in two seconds, a complaint of a trickle neither starts nor stops" {

@@ -97,7 +97,7 @@ fn draw_remark(edit frame: Frame, person: Bather) {
 // Says how long ago the water that they're talking about left the valves.
 fn draw_age(edit frame: Frame, portion: Portion, now: Size) {
   age = (now - portion.sent_at) / ticks_per_second
-  label = if portion.sent_at == 0 { "standing water" } else { "sent {age}s ago" }
+  label = if portion.is_standing() { "standing water" } else { "sent {age}s ago" }
   paint.put_centered(edit frame, speech_row + 1, label, paint.quiet)
 }
 

@@ -54,13 +54,15 @@ data Scale { ideal: Temperature, step: Temperature }
 // The finest scale of whole degrees that has room for every temperature.
 fn Scale.fitting(visit: Visit) -> Scale {
   claim result.ideal == visit.bather.guest.ideal and result.step > 0 and result.step % 1_00 == 0
-  claim every sample in visit.samples { result.fits(sample.sent) and result.fits(sample.felt) }
+  claim every sample in visit.samples {
+    result.fits(sample.sent) and result.fits(sample.felt?.temperature)
+  }
 
   ideal = visit.bather.guest.ideal
   var furthest = 0
   for sample in visit.samples {
     if sample.sent is some(sent) { furthest = max(furthest, (sent - ideal).abs()) }
-    if sample.felt is some(felt) { furthest = max(furthest, (felt - ideal).abs()) }
+    if sample.felt is some(felt) { furthest = max(furthest, (felt.temperature - ideal).abs()) }
   }
 
   Scale { ideal, step: (2 * furthest / (temperature_rows * 1_00) + 1) * 1_00 }
@@ -159,7 +161,11 @@ fn draw_temperatures(edit frame: Frame, visit: Visit, palette: ColorSupport) {
 
   sent = visit.samples.map(sample => scale.point(sample.sent, sent_style))
   felt = visit.samples.map(sample => {
-    scale.point(sample.felt, paint.reaction_style(sample.reaction), sample.reaction.is_yelp)
+    scale.point(
+      sample.felt?.temperature,
+      paint.reaction_style(sample.reaction),
+      sample.reaction.is_yelp,
+    )
   })
 
   shades = List.filled_by(temperature_rows, row => scale.shade(row, visit.bather.guest))

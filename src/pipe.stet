@@ -7,6 +7,8 @@ pub type Pipe {
   pub readonly portions: List<Portion>,
   // Water that doesn't make a whole portion yet.
   pub readonly cup: Water,
+  // The tick at which the cup's first drop came, if it has any.
+  pub readonly cup_begun_at: Size = 0,
   // How many portions have left.
   pub readonly delivered: Size = 0,
 }
@@ -18,10 +20,12 @@ pub fn Pipe.new(length: Size, temperature: Temperature) -> Pipe {
   require length > 0
 
   claim result.portions.size == length and result.cup.drops == 0 and result.delivered == 0
-  claim every portion in result.portions { portion == Portion { temperature, sent_at: 0 } }
+  claim every portion in result.portions {
+    portion == Portion { temperature, begun_at: 0, sent_at: 0 }
+  }
 
   Pipe {
-    portions: List.filled(length, Portion { temperature, sent_at: 0 }),
+    portions: List.filled(length, Portion { temperature, begun_at: 0, sent_at: 0 }),
     cup: Water { drops: 0, temperature },
   }
 }
@@ -34,16 +38,19 @@ pub spec fn Pipe.drops_taken(self) -> Int { @delivered * drops_per_portion + @cu
 pub spec fn Pipe.has_taken(self, before: Pipe, inflow: Water, now: Size) -> Bool {
   count = @delivered - before.delivered
   length = before.portions.size
+  first_drop_at = if before.cup.drops > 0 { before.cup_begun_at } else { now }
   @drops_taken() == before.drops_taken() + inflow.drops
     and count >= 0
     and @portions.size == length
     and @cup.temperature
       == (if count == 0 { mean_temperature(before.cup, inflow) } else { inflow.temperature })
+    and @cup_begun_at == (if count == 0 { first_drop_at } else { now })
     and every at, portion in @portions {
       if at + count < length {
         portion == before.portions[at + count]
       } else {
         portion.sent_at == now
+          and portion.begun_at == (if at + count == length { first_drop_at } else { now })
           and portion.temperature
             == if at + count == length { topped_up(before.cup, inflow) } else { inflow.temperature }
       }
@@ -77,14 +84,26 @@ pub fn Pipe.pour(edit self, inflow: Water, now: Size) -> List<Portion> {
 
   drops = @cup.drops + inflow.drops
   count = drops / drops_per_portion
+  if @cup.drops == 0 { @cup_begun_at = now }
   if count == 0 {
     @cup = blend(@cup, inflow)
     return []
   }
 
-  @portions.push(Portion { temperature: topped_up(@cup, inflow), sent_at: now })
-  @portions.grow_by(count - 1, Portion { temperature: inflow.temperature, sent_at: now })
+  @portions.push(Portion {
+    temperature: topped_up(@cup, inflow),
+    begun_at: @cup_begun_at,
+    sent_at: now,
+  })
+
+  @portions.grow_by(count - 1, Portion {
+    temperature: inflow.temperature,
+    begun_at: now,
+    sent_at: now,
+  })
+
   @cup = Water { ..inflow, drops: drops % drops_per_portion }
+  @cup_begun_at = now
 
   leaving = copy @portions[..count]
   @portions.remove_range(0, count)

@@ -135,7 +135,7 @@ fn rows_crossed(rows: [ChartRow], temperatures: [Temperature?], tick: Size) -> L
 
 fn expect_true_lines(frame: Frame, samples: [Sample]) {
   rows = chart_rows(frame)
-  (sent, felt) = (samples.map(each => each.sent), samples.map(each => each.felt))
+  (sent, felt) = (samples.map(each => each.sent), samples.map(each => each.felt?.temperature))
   colors = samples.map(each => paint.reaction_style(each.reaction).color)
   columns = List.filled_by(samples.size, tick => tick * 48 / samples.size)
   ticks = List.filled_by(samples.size, tick => tick)
@@ -164,7 +164,7 @@ fn expect_every_yelp(frame: Frame, samples: [Sample]) {
   rows = chart_rows(frame)
   for tick, sample in samples {
     if not sample.reaction.is_yelp { continue }
-    row = nearest_row(rows, sample.felt else panic("a dry bather yelped"))
+    row = nearest_row(rows, sample.felt?.temperature else panic("a dry bather yelped"))
     expect rows[row].lines[tick * 48 / samples.size] == paint.reaction_style(sample.reaction).color
   }
 }

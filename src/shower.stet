@@ -21,7 +21,7 @@ pub data Sample {
   valves: Valves,
   // The temperature of the mixture at the valves, if any water flowed.
   sent: Temperature?,
-  felt: Temperature?,
+  felt: Portion?,
   reaction: Reaction,
 }
 
@@ -42,7 +42,7 @@ pub spec fn Visit.extends(self, before: Visit, valves: Valves, sent: Water) -> B
     and @bather.guest == before.bather.guest
     and sample.valves == valves
     and (if sent.drops == 0 { sample.sent is none } else { sample.sent == sent.temperature })
-    and sample.felt == @bather.felt?.temperature
+    and sample.felt == @bather.felt
     and sample.reaction == @bather.reaction()
 }
 
@@ -171,7 +171,7 @@ pub fn Shower.run(edit self, hot: Water, cold: Water, now: Size) {
   visit.samples.push(Sample {
     valves: @valves,
     sent: if mixture.drops > 0 { mixture.temperature } else { none },
-    felt: bather.felt?.temperature,
+    felt: bather.felt,
     reaction: bather.reaction(),
   })
 

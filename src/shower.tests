@@ -65,7 +65,8 @@ test "the last turn is tracked until the bather feels all of it" {
   shower.turn(:hot, 1)
   for now in 2..60 {
     shower.run(Water { drops: 500, temperature: 60_00 }, no_water, now)
-    expect (shower.portions_until_turn == 0) == (shower.samples().last()?.felt == 60_00)
+    expect (shower.portions_until_turn == 0)
+      == (shower.samples().last()?.felt?.temperature == 60_00)
   }
 
   expect shower.portions_until_turn == 0

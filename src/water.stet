@@ -17,9 +17,14 @@ pub data Water { drops: Drops, temperature: Temperature }
 
 pub data Portion {
   temperature: Temperature,
-  // The tick at which it entered the pipe.
+  // The tick at which its first drop left the valves.
+  begun_at: Size,
+  // The tick at which its last drop did, and it entered the pipe.
   sent_at: Size,
 }
+
+// It has been in the pipe since before the shift, whose first tick is 1.
+pub fn Portion.is_standing(self) -> Bool { @sent_at == 0 }
 
 pub spec fn Water.heat(self) -> Int { @drops * @temperature }
 
