@@ -4,7 +4,7 @@ part shift_terms, proofs/shift
 import ./bather { Guest }
 import ./mains { Boiler, Notch }
 import ./roster { Booking, ShowerIndex, shower_count }
-import ./shower { Shower, Valve, Visit }
+import ./shower { Shower, Valve, Valves, Visit }
 import ./water { Water, blend }
 
 // In portions.
@@ -12,6 +12,14 @@ const pipe_lengths: [Size; shower_count] = [20, 26, 32, 38, 44]
 
 // A visit that's over.
 pub data Record { shower: ShowerIndex, visit: Visit, ended_at: Size }
+
+// The shift's tick that was the first of the visit.
+pub fn Record.began_at(self) -> Int { @ended_at + 1 - @visit.samples.size }
+
+// Where the stall's valves stood in one of the shift's ticks, if that was during the visit.
+pub fn Record.valves_at(self, tick: Int) -> Valves? {
+  @visit.samples.get(tick - @began_at())?.valves
+}
 
 pub type Shift {
   pub readonly showers: List<Shower>,

@@ -8,6 +8,8 @@ pub type Valve = hot | cold
 
 pub data Valves { hot: Notch, cold: Notch }
 
+pub fn Valves.is_open(self) -> Bool { @hot > 0 or @cold > 0 }
+
 // One valve has moved by some notches, or as far as its stop, and the other hasn't moved.
 pub spec fn Valves.has_turned(self, before: Valves, valve: Valve, notches: Int) -> Bool {
   match valve {
