@@ -22,11 +22,10 @@ const axis_row = temperature_rows
 const valve_row = axis_row + 1
 const notches_per_row = 4
 const valve_rows = max_notch / notches_per_row
-const legend_row = valve_row + 2 * valve_rows
 
 const bars = [" ", "▂", "▄", "▆", "█"]
 
-pub const size = (plot_left + plot_columns + 2, legend_row + 1)
+pub const size = (plot_left + plot_columns + 2, valve_row + 2 * valve_rows)
 
 const ticks_per_label = 10 * ticks_per_second
 
@@ -138,13 +137,16 @@ pub fn draw(edit frame: Frame, visit: Visit, palette: ColorSupport) {
   cold = visit.samples.map(sample => sample.valves.cold)
   draw_valve(edit frame, valve_row, "hot", hot, paint.hot)
   draw_valve(edit frame, valve_row + valve_rows, "cold", cold, paint.cold)
+}
 
-  frame.put(plot_left, legend_row, "⠒⠒ felt  ", paint.reaction_style(:content))
-  frame.append("⠒⠒ sent  ", sent_style)
-  frame.append(Shade.green.filler(palette).repeat(2), Shade.green.style())
-  frame.append(" wanted  ", paint.quiet)
+pub fn draw_legend(edit frame: Frame, column: Int, row: Int, palette: ColorSupport) {
+  frame.put(column, row, "⠒⠒ felt   ", paint.reaction_style(:content))
+  frame.append("⠒⠒ sent", sent_style)
+  frame.put(column, row + 1, Shade.green.filler(palette).repeat(2), Shade.green.style())
+  frame.append(" wanted ", paint.quiet)
   frame.append(Shade.dim.filler(palette).repeat(2), Shade.dim.style())
-  frame.append(" partly  ▄▆ valves", paint.quiet)
+  frame.append(" partly", paint.quiet)
+  frame.put(column, row + 2, "▄▆ valves", paint.quiet)
 }
 
 fn draw_temperatures(edit frame: Frame, visit: Visit, palette: ColorSupport) {

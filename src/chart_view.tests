@@ -47,7 +47,6 @@ test "the chart sets what was felt against what was sent, and against the valves
     "     │",
     "     │▄▄▄▄▄▄▄▄▄▄▄▄▄▄▄▄▄▄▄▄▄▄▄▄▄▄▄▄▄▄▄▄▄▄▄▄▄▄▄▄▄▄▄▄▄▄▄▄",
     "cold │████████████████████████████████████████████████",
-    "      ⠒⠒ felt  ⠒⠒ sent     wanted  ░░ partly  ▄▆ valves",
   ]
 }
 

@@ -7,8 +7,13 @@ import ./paint
 import ./roster { ShiftNumber }
 import ./shift { Record, Shift }
 
+// To the left of the chart are the rest of the summary, the list and the legend.
 const list_row = 4
+const legend_row = 16
+
+const heading_row = 1
 const chart_column = 22
+const readout_row = 21
 
 const keys: [(Str, Str)] = [
   ("↑↓", "bather"),
@@ -39,13 +44,14 @@ pub fn draw(
     frame.put(1, list_row + at, list_entry(record.visit.bather, at == chosen), style)
   }
 
-  for row in list_row - 1..paint.rows - 1 { frame.put(chart_column - 1, row, "┃", paint.faint) }
+  chart_view.draw_legend(edit frame, 1, legend_row, palette)
+  for row in heading_row..readout_row { frame.put(chart_column - 1, row, "┃", paint.faint) }
 
   record = shift.records[chosen]
-  frame.put(chart_column + 1, list_row - 1, heading(record), paint.strong)
+  frame.put(chart_column + 1, heading_row, heading(record), paint.strong)
   var chart = Frame.new(chart_view.size)
   chart_view.draw(edit chart, record.visit, palette)
-  frame.put_frame(chart_column, list_row, chart)
+  frame.put_frame(chart_column, heading_row + 1, chart)
 
   paint.put_keys(edit frame, 1, paint.rows - 1, keys)
 }
@@ -63,8 +69,9 @@ fn draw_summary(edit frame: Frame, number: ShiftNumber, shift: Shift) {
 
   yelps = shift.records.sum(record => record.visit.bather.yelps).with_noun("yelp", "yelps")
   stormed = shift.records.count(record => record.visit.bather.has_stormed_out())
-  boiler = shift.boiler.percent_full()
-  frame.put(1, 1, "{yelps}, {stormed} stormed out, and {boiler}% left in the boiler.", paint.quiet)
+  frame.put(1, 1, yelps, paint.quiet)
+  frame.put(1, 2, "{stormed} stormed out", paint.quiet)
+  frame.put(1, 3, "{shift.boiler.percent_full()}% left in boiler", paint.quiet)
 }
 
 fn list_entry(person: Bather, is_chosen: Bool) -> Text {

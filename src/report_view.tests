@@ -75,9 +75,19 @@ test "the longest heading fits, even with hundreds of yelps" (number: ShiftNumbe
 }
 
 test "the summary adds up the shift" {
-  lines = report(19, "Wilbur").text().lines().map(line => "{line.trim()}")
+  lines = left_side(report(19, "Wilbur"))
   expect lines[0].ends_with("Tips $12.67 of $47.80")
-  expect lines[1] == "7 yelps, 8 stormed out, and 45% left in the boiler."
+  expect lines[1..4] == ["7 yelps", "8 stormed out", "45% left in boiler"]
+}
+
+// The screen's lines without the chart.
+fn left_side(frame: Frame) -> List<Text> {
+  frame.text().lines().map(line => "{line.cut_text("┃").0.trim()}")
+}
+
+test "the legend says what the lines, the band and the bars are" {
+  expect left_side(report(19, "Wilbur"))[16..19]
+    == ["⠒⠒ felt   ⠒⠒ sent", "wanted    partly", "▄▆ valves"]
 }
 
 // A guest who could tip this many cents. An easy one does, and any other is scalded throughout.
@@ -283,10 +293,10 @@ fn cells_in(frame: Frame, reaction: Reaction) -> List<(Int, Int)> {
 
 test "a brief yelp shows in the line, as well as in the heading" {
   frame = report(95, "Dmitri")
-  lines = frame.text().lines().map(line => "{line.trim()}")
+  lines = left_side(frame)
   expect lines[0].ends_with("Tips $7.59 of $50.60")
-  expect lines[1] == "9 yelps, 9 stormed out, and 48% left in the boiler."
-  expect lines[3].ends_with("shower 5, 2 yelps")
+  expect lines[1..4] == ["9 yelps", "9 stormed out", "48% left in boiler"]
+  expect frame.text().lines()[heading_row].trim().ends_with("shower 5, 2 yelps")
 
   // Of 40.8 seconds, he freezes from 32.3 to 33, and from 38.2 on.
   expect cells_in(frame, :freezing) == [(32, 38), (32, 44), (32, 45), (32, 46), (32, 47)]
