@@ -1,14 +1,17 @@
-// One visit's chart: the temperatures above, and the valves below on the same time axis.
+// One visit's chart: the temperatures, the changes at other stalls and the valves, all on the same
+// time axis.
 import colors { ColorSupport }
 import extra/tui { Frame, Style }
 import ./bather { Bather, Guest }
+import ./changes { Change, Event }
 import ./mains { Notch, max_notch }
 import ./paint
 import ./plot { Plot, Point, dots_per_row }
+import ./shift { Record }
 import ./shower { Visit }
 import ./water { Temperature, ticks_per_second }
 
-const plot_left = 6
+const plot_left = 8
 const plot_columns = 48
 
 // The bather's ideal is the middle row.
@@ -19,7 +22,8 @@ const temperature_rows = 2 * rows_each_side + 1
 type Row = Int where 0 <= it < temperature_rows
 
 const axis_row = temperature_rows
-const valve_row = axis_row + 1
+const strip_row = axis_row + 1
+const valve_row = strip_row + 1
 const notches_per_row = 4
 const valve_rows = max_notch / notches_per_row
 
@@ -46,6 +50,20 @@ fn Shade.filler(self, palette: ColorSupport) -> Str {
 }
 
 fn Shade.style(self) -> Style { Style { color: wanted_color, background: @background } }
+
+// What the strip shows for the changes in a column.
+table Sign  | symbol: Str | meaning: Str {
+  arrival   | "+"         | "came"
+  departure | "-"         | "left"
+  turn      | "↕"         | "turned"
+  mixture   | "*"         | "mixed"
+}
+
+table sign_for(event: Event) -> Sign {
+  :arrival(_)   => :arrival
+  :departure(_) => :departure
+  :turn(_, _)   => :turn
+}
 
 // `step` is the difference between one row and the next.
 data Scale { ideal: Temperature, step: Temperature }
@@ -127,11 +145,14 @@ pub proof fn labels_are_even(scale: Scale, row: Row) {
   claim if row > 0 { scale.label(row - 1) == scale.label(row) + scale.step }
 }
 
-pub fn draw(edit frame: Frame, visit: Visit, palette: ColorSupport) {
-  require not visit.samples.is_empty()
+// `during` has the changes at every stall during the visit.
+pub fn draw(edit frame: Frame, record: Record, during: [Change], palette: ColorSupport) {
+  require not record.visit.samples.is_empty()
 
+  visit = record.visit
   draw_temperatures(edit frame, visit, palette)
   draw_time_axis(edit frame, visit.samples.size)
+  draw_strip(edit frame, record, during)
 
   hot = visit.samples.map(sample => sample.valves.hot)
   cold = visit.samples.map(sample => sample.valves.cold)
@@ -147,7 +168,14 @@ pub fn draw_legend(edit frame: Frame, column: Int, row: Int, palette: ColorSuppo
   frame.append(Shade.dim.filler(palette).repeat(2), Shade.dim.style())
   frame.append(" partly", paint.quiet)
   frame.put(column, row + 2, "▄▆ valves", paint.quiet)
+  for at, sign in Sign.all {
+    frame.put(column + at % 2 * 10, row + 3 + at / 2, sign.symbol, paint.plain)
+    frame.append("  {sign.meaning}", paint.quiet)
+  }
 }
+
+// The column that holds a tick of a visit that's this many ticks long.
+fn column_of(tick: Int, ticks: Size) -> Int { tick * plot_columns / ticks }
 
 fn draw_temperatures(edit frame: Frame, visit: Visit, palette: ColorSupport) {
   scale = Scale.fitting(visit)
@@ -186,11 +214,28 @@ fn draw_time_axis(edit frame: Frame, ticks: Size) {
   frame.put(plot_left - 1, axis_row, "├" + "─".repeat(plot_columns), paint.faint)
   for tick in 0..ticks by ticks_per_label {
     frame.put(
-      plot_left + tick * plot_columns / ticks,
+      plot_left + column_of(tick, ticks),
       axis_row,
       "{tick / ticks_per_second}s",
       paint.quiet,
     )
+  }
+}
+
+fn draw_strip(edit frame: Frame, record: Record, during: [Change]) {
+  var signs = List<Sign?>.filled(plot_columns, none)
+  for change in during {
+    if change.shower == record.shower { continue }
+    column = column_of(change.tick - record.began_at(), record.visit.samples.size)
+    sign = sign_for(change.event)
+    signs[column] = if signs[column] is some(other) and other != sign { Sign.mixture } else { sign }
+  }
+
+  put_label(edit frame, strip_row, "others", paint.quiet)
+  for column, cell in signs {
+    if cell is some(sign) {
+      frame.put(plot_left + column, strip_row, sign.symbol, paint.plain)
+    }
   }
 }
 

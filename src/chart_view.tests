@@ -1,6 +1,6 @@
 import ./bather { Tolerance }
-import ./helpers { Look, chart_rows }
-import ./shower { Shower }
+import ./helpers { Look, chart_rows, chart_signs }
+import ./shower { Shower, Valves }
 import ./water { Water }
 
 // Sends half a portion a tick, at each of these temperatures in turn, down a pipe of 4 seconds. The
@@ -16,10 +16,14 @@ fn visit_of(ideal: Temperature, sent: [Temperature], tolerance: Tolerance = 1_50
   stall.visit else panic("nobody is here")
 }
 
-fn charted(visit: Visit) -> List<Text> {
+fn drawn(visit: Visit, palette: ColorSupport, during: [Change] = []) -> Frame {
   var frame = Frame.new(size)
-  draw(edit frame, visit, :ansi16)
-  frame.text().lines().map(line => "{line.trim_end()}")
+  draw(edit frame, Record { shower: 0, visit, ended_at: visit.samples.size }, during, palette)
+  frame
+}
+
+fn charted(visit: Visit) -> List<Text> {
+  drawn(visit, :ansi16).text().lines().map(line => "{line.trim_end()}")
 }
 
 test "the chart sets what was felt against what was sent, and against the valves" {
@@ -29,24 +33,25 @@ test "the chart sets what was felt against what was sent, and against the valves
 
   // The standing water lasts 4 seconds. What's sent at 12 seconds is felt at 16.
   expect lines == [
-    " 48° │",
-    " 46° │                        ⡖⠒⠒⠒⠒⠒⠒⠒⡖⠒⠒⠒⠒⠒⠒⠒⠒⠒⠒⠒⠒⠒⠒⠒",
-    " 44° │                        ⡇       ⡇",
-    " 42° │                        ⡇       ⡇",
-    " 40° │░░░░░░░░░░░░░░░░░░░░░░░░⡇░░░░░░░⡇░░░░░░░░░░░░░░░",
-    " 38° │⠒⠒⠒⠒⠒⠒⠒⠒⡖⠒⠒⠒⠒⠒⠒⠒⠒⠒⠒⠒⠒⠒⠒⠒⠒⠒⠒⠒⠒⠒⠒⠒⠃",
-    " 36° │░░░░░░░░⡇░░░░░░░░░░░░░░░░░░░░░░░░░░░░░░░░░░░░░░░",
-    " 34° │        ⡇",
-    " 32° │        ⡇",
-    " 30° │        ⡇",
-    " 28° │⠒⠒⠒⠒⠒⠒⠒⠒⠃",
-    "     ├0s──────────────────10s─────────────────20s─────",
-    "     │                        ████████████████████████",
-    "     │                        ████████████████████████",
-    " hot │████████████████████████████████████████████████",
-    "     │",
-    "     │▄▄▄▄▄▄▄▄▄▄▄▄▄▄▄▄▄▄▄▄▄▄▄▄▄▄▄▄▄▄▄▄▄▄▄▄▄▄▄▄▄▄▄▄▄▄▄▄",
-    "cold │████████████████████████████████████████████████",
+    "   48° │",
+    "   46° │                        ⡖⠒⠒⠒⠒⠒⠒⠒⡖⠒⠒⠒⠒⠒⠒⠒⠒⠒⠒⠒⠒⠒⠒⠒",
+    "   44° │                        ⡇       ⡇",
+    "   42° │                        ⡇       ⡇",
+    "   40° │░░░░░░░░░░░░░░░░░░░░░░░░⡇░░░░░░░⡇░░░░░░░░░░░░░░░",
+    "   38° │⠒⠒⠒⠒⠒⠒⠒⠒⡖⠒⠒⠒⠒⠒⠒⠒⠒⠒⠒⠒⠒⠒⠒⠒⠒⠒⠒⠒⠒⠒⠒⠒⠃",
+    "   36° │░░░░░░░░⡇░░░░░░░░░░░░░░░░░░░░░░░░░░░░░░░░░░░░░░░",
+    "   34° │        ⡇",
+    "   32° │        ⡇",
+    "   30° │        ⡇",
+    "   28° │⠒⠒⠒⠒⠒⠒⠒⠒⠃",
+    "       ├0s──────────────────10s─────────────────20s─────",
+    "others │",
+    "       │                        ████████████████████████",
+    "       │                        ████████████████████████",
+    "   hot │████████████████████████████████████████████████",
+    "       │",
+    "       │▄▄▄▄▄▄▄▄▄▄▄▄▄▄▄▄▄▄▄▄▄▄▄▄▄▄▄▄▄▄▄▄▄▄▄▄▄▄▄▄▄▄▄▄▄▄▄▄",
+    "  cold │████████████████████████████████████████████████",
   ]
 }
 
@@ -67,9 +72,7 @@ test "each row is shaded by how much of it the bather wanted" (
   quarters: Quarters,
   water: Degrees,
 ) {
-  var frame = Frame.new(size)
-  draw(edit frame, visit_of(ideal * 100, [water * 100], quarters * 25), :ansi256)
-  rows = chart_rows(frame)
+  rows = chart_rows(drawn(visit_of(ideal * 100, [water * 100], quarters * 25), :ansi256))
   expect rows.size == 11
 
   (coolest, warmest) = (ideal * 100 - quarters * 25, ideal * 100 + quarters * 25)
@@ -108,9 +111,25 @@ test "a dim row is stippled just where its gray wouldn't show" {
     (ColorSupport.no_color, true),
   )
 
-  var frame = Frame.new(size)
-  draw(edit frame, visit_of(38_00, List.filled(240, Temperature(38_00))), palette)
-  rows = chart_rows(frame)
+  rows = chart_rows(drawn(visit_of(38_00, List.filled(240, Temperature(38_00))), palette))
   expect rows.count(row => row.look is :dim) == 2
   expect rows.all(row => (row.stippled > 0) == (is_stippled and row.look is :dim))
+}
+
+test "the strip has a sign for each kind of change elsewhere, and another for a mixture" {
+  turn = Event.turn(Valves { hot: 4, cold: 6 }, Valves { hot: 5, cold: 6 })
+  during = [
+    Change { tick: 1, shower: 1, event: :arrival("Otto") },
+    Change { tick: 10, shower: 2, event: :arrival("Fern") },
+    Change { tick: 11, shower: 1, event: turn },
+    Change { tick: 12, shower: 0, event: :departure("Mabel") },
+    Change { tick: 21, shower: 1, event: turn },
+    Change { tick: 22, shower: 1, event: :departure("Otto") },
+    Change { tick: 23, shower: 2, event: turn },
+    Change { tick: 31, shower: 0, event: turn },
+    Change { tick: 480, shower: 2, event: :departure("Fern") },
+  ]
+
+  frame = drawn(visit_of(38_00, List.filled(480, Temperature(38_00))), :ansi256, during)
+  expect chart_signs(frame) == [(0, '+'), (1, '↕'), (2, '*'), (47, '-')]
 }

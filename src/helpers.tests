@@ -47,6 +47,18 @@ pub fn chart_bars(frame: Frame, label: Str) -> List<Int> {
   heights
 }
 
+// The signs on the strip of changes, each with its column.
+pub fn chart_signs(frame: Frame) -> List<(Int, Char)> {
+  text = frame.text()
+  (_, some(rest)) = text.cut_text("others │") else panic("it has no strip of changes")
+  var signs = List<(Int, Char)>()
+  for column, char in rest.cut('\n').0.char_list() {
+    if char is not ' ' { signs.push((column, char)) }
+  }
+
+  signs
+}
+
 fn line_color(cell: Run) -> Color? {
   if cell.text.char_list()[0] is '⠁'..='⣿' { cell.style.color } else { none }
 }

@@ -2,6 +2,7 @@
 import colors { ColorSupport }
 import extra/tui { Frame }
 import ./bather { Bather }
+import ./changes
 import ./chart_view
 import ./paint
 import ./roster { ShiftNumber }
@@ -49,8 +50,9 @@ pub fn draw(
 
   record = shift.records[chosen]
   frame.put(chart_column + 1, heading_row, heading(record), paint.strong)
+  during = changes.during(shift.records, record.began_at(), record.ended_at)
   var chart = Frame.new(chart_view.size)
-  chart_view.draw(edit chart, record.visit, palette)
+  chart_view.draw(edit chart, record, during, palette)
   frame.put_frame(chart_column, heading_row + 1, chart)
 
   paint.put_keys(edit frame, 1, paint.rows - 1, keys)

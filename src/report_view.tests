@@ -1,7 +1,7 @@
 import random
 import extra/tui { Color }
 import ./bather { Guest, Reaction }
-import ./helpers { ChartRow, Look, chart_bars, chart_rows }
+import ./helpers { ChartRow, Look, chart_bars, chart_rows, chart_signs }
 import ./roster { Booking, ShowerIndex }
 import ./shower { Sample, Shower, Valve }
 import ./water { Temperature, Water }
@@ -85,9 +85,10 @@ fn left_side(frame: Frame) -> List<Text> {
   frame.text().lines().map(line => "{line.cut_text("┃").0.trim()}")
 }
 
-test "the legend says what the lines, the band and the bars are" {
-  expect left_side(report(19, "Wilbur"))[16..19]
-    == ["⠒⠒ felt   ⠒⠒ sent", "wanted    partly", "▄▆ valves"]
+test "the legend says what the lines, the band, the bars and the signs are" {
+  expect left_side(report(19, "Wilbur"))[16..21] == [
+    "⠒⠒ felt   ⠒⠒ sent", "wanted    partly", "▄▆ valves", "+  came   -  left", "↕  turned *  mixed",
+  ]
 }
 
 // A guest who could tip this many cents. An easy one does, and any other is scalded throughout.
@@ -267,7 +268,12 @@ test "every yelp shows, however wildly the water swings" {
 
   visit = stall.visit else panic("nobody is here")
   var frame = Frame.new(chart_view.size)
-  chart_view.draw(edit frame, visit, :ansi256)
+  chart_view.draw(
+    edit frame,
+    Record { shower: 0, visit, ended_at: visit.samples.size },
+    [],
+    :ansi256,
+  )
   expect visit.bather.yelps > 0
   expect_every_yelp(frame, visit.samples)
   expect_true_lines(frame, visit.samples)
@@ -309,4 +315,9 @@ test "a yelp that isn't counted shows too, right to its end" {
   // A column is a second, and she freezes for four and a half.
   expect cells_in(frame, :freezing) == [(28, 0), (28, 1), (28, 2), (28, 3), (28, 4)]
   expect cells_in(frame, :content).first_items(2) == [(30, 4), (32, 4)]
+}
+
+test "the strip has the others' comings and goings, and not the bather's own" {
+  expect chart_signs(report(95, "Dmitri"))
+    == [(7, '-'), (15, '+'), (27, '+'), (28, '-'), (38, '+'), (46, '-')]
 }
