@@ -31,6 +31,18 @@ pub table Reaction | mood: Int | is_yelp: Bool {
 // A complaint becomes a yelp this far beyond the guest's tolerance.
 const yelp_margin = 3_00
 
+// What they make of water at this temperature, whatever its flow.
+pub fn Guest.grade(self, temperature: Temperature) -> Reaction {
+  excess = temperature - @ideal
+  if excess.abs() > @tolerance + yelp_margin {
+    if excess > 0 { :scalded } else { :freezing }
+  } else if excess.abs() > @tolerance {
+    if excess > 0 { :too_warm } else { :chilly }
+  } else {
+    :content
+  }
+}
+
 // A new bather holds a hand under the water at first, since what's in the pipe was mixed for
 // someone else. They say what they think of it, but nothing counts yet.
 pub const testing_ticks = 8 * ticks_per_second
@@ -113,16 +125,8 @@ pub fn Bather.reaction(self) -> Reaction {
   claim (result is :trickle) == (@finds_trickle and result is not :dry and not result.is_yelp)
 
   portion = @felt else return :dry
-  excess = portion.temperature - @guest.ideal
-  if excess.abs() > @guest.tolerance + yelp_margin {
-    if excess > 0 { :scalded } else { :freezing }
-  } else if @finds_trickle {
-    :trickle
-  } else if excess.abs() > @guest.tolerance {
-    if excess > 0 { :too_warm } else { :chilly }
-  } else {
-    :content
-  }
+  grade = @guest.grade(portion.temperature)
+  if @finds_trickle and not grade.is_yelp { :trickle } else { grade }
 }
 
 // Passes one tick, in which these portions land on the bather.
