@@ -1,9 +1,12 @@
 // The state of the interface, and what each key does to it.
 import extra/tui { Key }
+import ./complaints
 import ./roster { ShiftNumber, ShowerIndex, max_shift_number, shower_count }
 import ./shift { Shift }
+import ./water { ticks_per_second }
 
-pub type Screen = title | working | paused | asking_to_quit | report(chosen: Size)
+// The cursor is a tick of the chosen bather's visit, counted from 0.
+pub type Screen = title | working | paused | asking_to_quit | report(chosen: Size, cursor: Size)
 
 pub type App {
   pub readonly number: ShiftNumber,
@@ -22,10 +25,10 @@ pub fn App.tick(edit self) {
 
   // The report comes up just when the shift is over.
   claim @shift == (old @shift).ticked()
-  claim @screen == if @shift.is_over() { Screen.report(0) } else { Screen.working }
+  claim if @shift.is_over() { @screen is :report(0, _) } else { @screen is :working }
 
   @shift.tick()
-  if @shift.is_over() { @screen = :report(0) }
+  if @shift.is_over() { @open_chart(0) }
 }
 
 pub fn App.pause(edit self) {
@@ -39,15 +42,15 @@ pub fn App.pause(edit self) {
 pub fn App.press(edit self, key: Key) {
   // Until the report, no key touches the water or a bather, or cuts the shift short. Unless the
   // clock is running, none turns a valve either.
-  claim if old @screen is not :report(_) {
-    @shift.is_same_moment(old @shift) and @screen is not :report(_)
+  claim if old @screen is not :report(_, _) {
+    @shift.is_same_moment(old @shift) and @screen is not :report(_, _)
   }
 
   claim if old @screen is :title | :paused | :asking_to_quit { @shift == old @shift }
 
   // The report's records stay as they are, until N or R starts another shift.
-  claim if old @screen is :report(_) and key is not :char('n' | 'N' | 'r' | 'R') {
-    @shift == old @shift and @screen is :report(_)
+  claim if old @screen is :report(_, _) and key is not :char('n' | 'N' | 'r' | 'R') {
+    @shift == old @shift and @screen is :report(_, _)
   }
 
   // No one key throws a shift away.
@@ -69,7 +72,7 @@ pub fn App.press(edit self, key: Key) {
   match @screen {
     :working => @press_at_work(lower)
     :title | :paused | :asking_to_quit => @press_while_waiting(lower)
-    :report(chosen) => @press_in_report(lower, chosen)
+    :report(chosen, cursor) => @press_in_report(lower, chosen, cursor)
   }
 }
 
@@ -99,13 +102,22 @@ fn App.press_while_waiting(edit self, key: Key) {
 }
 
 // No key for the valves leaves the report, since the shift can end as one is pressed.
-fn App.press_in_report(edit self, key: Key, chosen: Size) {
+fn App.press_in_report(edit self, key: Key, chosen: Size, cursor: Size) {
+  visit = @shift.records[chosen].visit
   match key {
-    :up | :left => @screen = :report((chosen - 1).floor_mod(@shift.records.size))
-    :down | :right => @screen = :report((chosen + 1) % @shift.records.size)
+    :up => @open_chart((chosen - 1).floor_mod(@shift.records.size))
+    :down => @open_chart((chosen + 1) % @shift.records.size)
+    :left => @screen = :report(chosen, max(cursor - ticks_per_second, 0))
+    :right => @screen = :report(chosen, min(cursor + ticks_per_second, visit.samples.size - 1))
+    :char(',') => @screen = :report(chosen, complaints.last_before(visit, cursor) else cursor)
+    :char('.') => @screen = :report(chosen, complaints.first_from(visit, cursor + 1) else cursor)
     :char('n') => self = App.new(@number % max_shift_number + 1, :working)
     :char('r') => self = App.new(@number, :working)
     :char('q') => @has_quit = true
     else => {}
   }
+}
+
+fn App.open_chart(edit self, chosen: Size) {
+  @screen = :report(chosen, complaints.first_from(@shift.records[chosen].visit, 0) else 0)
 }

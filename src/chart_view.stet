@@ -27,7 +27,7 @@ const valve_row = strip_row + 1
 const notches_per_row = 4
 const valve_rows = max_notch / notches_per_row
 
-const bars = [" ", "▂", "▄", "▆", "█"]
+const bars = ["▂", "▄", "▆", "█"]
 
 pub const size = (plot_left + plot_columns + 2, valve_row + 2 * valve_rows)
 
@@ -63,6 +63,25 @@ table sign_for(event: Event) -> Sign {
   :arrival(_)   => :arrival
   :departure(_) => :departure
   :turn(_, _)   => :turn
+}
+
+// A mark runs down a column, behind everything else. That could hide all of it, so it also lights
+// up its cell of the time axis.
+pub table Mark | line: Str | style: Style {
+  sending      | "╎"       | paint.gold
+  cursor       | "║"       | paint.strong
+}
+
+// The column of the cursor, and the one where its portion left the valves, if that's on the chart.
+fn marked_columns(record: Record, cursor: Size) -> List<(Int, Mark)> {
+  samples = record.visit.samples
+  var marks = List<(Int, Mark)>()
+  if samples[cursor].felt is some(portion) and portion.sent_at >= record.began_at() {
+    marks.push((column_of(portion.sent_at - record.began_at(), samples.size), :sending))
+  }
+
+  marks.push((column_of(cursor, samples.size), :cursor))
+  marks
 }
 
 // `step` is the difference between one row and the next.
@@ -146,12 +165,20 @@ pub proof fn labels_are_even(scale: Scale, row: Row) {
 }
 
 // `during` has the changes at every stall during the visit.
-pub fn draw(edit frame: Frame, record: Record, during: [Change], palette: ColorSupport) {
-  require not record.visit.samples.is_empty()
+pub fn draw(
+  edit frame: Frame,
+  record: Record,
+  during: [Change],
+  cursor: Size,
+  palette: ColorSupport,
+) {
+  require cursor < record.visit.samples.size
 
   visit = record.visit
-  draw_temperatures(edit frame, visit, palette)
-  draw_time_axis(edit frame, visit.samples.size)
+  marks = marked_columns(record, cursor)
+  draw_temperatures(edit frame, visit, marks, palette)
+  draw_time_axis(edit frame, visit.samples.size, marks)
+  draw_marks(edit frame, plot_left, strip_row, marks)
   draw_strip(edit frame, record, during)
 
   hot = visit.samples.map(sample => sample.valves.hot)
@@ -177,7 +204,7 @@ pub fn draw_legend(edit frame: Frame, column: Int, row: Int, palette: ColorSuppo
 // The column that holds a tick of a visit that's this many ticks long.
 fn column_of(tick: Int, ticks: Size) -> Int { tick * plot_columns / ticks }
 
-fn draw_temperatures(edit frame: Frame, visit: Visit, palette: ColorSupport) {
+fn draw_temperatures(edit frame: Frame, visit: Visit, marks: [(Int, Mark)], palette: ColorSupport) {
   scale = Scale.fitting(visit)
   for row in 0..temperature_rows {
     degrees = scale.label(row) / 1_00
@@ -204,13 +231,21 @@ fn draw_temperatures(edit frame: Frame, visit: Visit, palette: ColorSupport) {
     area.put(0, row, shade.filler(palette).repeat(plot_columns), shade.style())
   }
 
+  draw_marks(edit area, 0, 0, marks)
   Plot.new(plot_columns, temperature_rows, sent).draw(edit area, 0, 0)
   Plot.new(plot_columns, temperature_rows, felt).draw(edit area, 0, 0)
   for row, runs in area.runs() { paint.fill_row(edit area, row, runs, shades[row].background) }
   frame.put_frame(plot_left, 0, area)
 }
 
-fn draw_time_axis(edit frame: Frame, ticks: Size) {
+// From the row `top` to the bottom of the frame.
+fn draw_marks(edit frame: Frame, left: Int, top: Int, marks: [(Int, Mark)]) {
+  for (column, mark) in marks {
+    for row in top..frame.rows { frame.put(left + column, row, mark.line, mark.style) }
+  }
+}
+
+fn draw_time_axis(edit frame: Frame, ticks: Size, marks: [(Int, Mark)]) {
   frame.put(plot_left - 1, axis_row, "├" + "─".repeat(plot_columns), paint.faint)
   for tick in 0..ticks by ticks_per_label {
     frame.put(
@@ -219,6 +254,12 @@ fn draw_time_axis(edit frame: Frame, ticks: Size) {
       "{tick / ticks_per_second}s",
       paint.quiet,
     )
+  }
+
+  axis = frame.text().lines()[axis_row].char_list()
+  for (column, mark) in marks {
+    lit = Style { ..mark.style, reverse: true }
+    frame.put(plot_left + column, axis_row, "{axis[plot_left + column]}", lit)
   }
 }
 
@@ -248,7 +289,9 @@ fn draw_valve(edit frame: Frame, top: Int, name: Str, notches: [Notch], style: S
   for column, notch in by_column(notches) {
     for row in 0..valve_rows {
       filled = (notch - (valve_rows - 1 - row) * notches_per_row).clamp(0, notches_per_row)
-      frame.put(plot_left + column, top + row, bars[filled], style)
+      if filled > 0 {
+        frame.put(plot_left + column, top + row, bars[filled - 1], style)
+      }
     }
   }
 }

@@ -18,7 +18,13 @@ fn visit_of(ideal: Temperature, sent: [Temperature], tolerance: Tolerance = 1_50
 
 fn drawn(visit: Visit, palette: ColorSupport, during: [Change] = []) -> Frame {
   var frame = Frame.new(size)
-  draw(edit frame, Record { shower: 0, visit, ended_at: visit.samples.size }, during, palette)
+  draw(
+    edit frame,
+    Record { shower: 0, visit, ended_at: visit.samples.size },
+    during,
+    visit.samples.size - 1,
+    palette,
+  )
   frame
 }
 
@@ -31,25 +37,26 @@ test "the chart sets what was felt against what was sent, and against the valves
     visit_of(38_00, List.filled(120, Temperature(38_00)) + List.filled(120, Temperature(46_00)))
   )
 
-  // The standing water lasts 4 seconds. What's sent at 12 seconds is felt at 16.
+  // The standing water lasts 4 seconds. What's sent at 12 seconds is felt at 16. The cursor is on
+  // the last tick.
   expect lines == [
-    "   48° │",
+    "   48° │                                       ╎       ║",
     "   46° │                        ⡖⠒⠒⠒⠒⠒⠒⠒⡖⠒⠒⠒⠒⠒⠒⠒⠒⠒⠒⠒⠒⠒⠒⠒",
-    "   44° │                        ⡇       ⡇",
-    "   42° │                        ⡇       ⡇",
-    "   40° │░░░░░░░░░░░░░░░░░░░░░░░░⡇░░░░░░░⡇░░░░░░░░░░░░░░░",
-    "   38° │⠒⠒⠒⠒⠒⠒⠒⠒⡖⠒⠒⠒⠒⠒⠒⠒⠒⠒⠒⠒⠒⠒⠒⠒⠒⠒⠒⠒⠒⠒⠒⠒⠃",
-    "   36° │░░░░░░░░⡇░░░░░░░░░░░░░░░░░░░░░░░░░░░░░░░░░░░░░░░",
-    "   34° │        ⡇",
-    "   32° │        ⡇",
-    "   30° │        ⡇",
-    "   28° │⠒⠒⠒⠒⠒⠒⠒⠒⠃",
+    "   44° │                        ⡇       ⡇      ╎       ║",
+    "   42° │                        ⡇       ⡇      ╎       ║",
+    "   40° │░░░░░░░░░░░░░░░░░░░░░░░░⡇░░░░░░░⡇░░░░░░╎░░░░░░░║",
+    "   38° │⠒⠒⠒⠒⠒⠒⠒⠒⡖⠒⠒⠒⠒⠒⠒⠒⠒⠒⠒⠒⠒⠒⠒⠒⠒⠒⠒⠒⠒⠒⠒⠒⠃      ╎       ║",
+    "   36° │░░░░░░░░⡇░░░░░░░░░░░░░░░░░░░░░░░░░░░░░░╎░░░░░░░║",
+    "   34° │        ⡇                              ╎       ║",
+    "   32° │        ⡇                              ╎       ║",
+    "   30° │        ⡇                              ╎       ║",
+    "   28° │⠒⠒⠒⠒⠒⠒⠒⠒⠃                              ╎       ║",
     "       ├0s──────────────────10s─────────────────20s─────",
-    "others │",
+    "others │                                       ╎       ║",
     "       │                        ████████████████████████",
     "       │                        ████████████████████████",
     "   hot │████████████████████████████████████████████████",
-    "       │",
+    "       │                                       ╎       ║",
     "       │▄▄▄▄▄▄▄▄▄▄▄▄▄▄▄▄▄▄▄▄▄▄▄▄▄▄▄▄▄▄▄▄▄▄▄▄▄▄▄▄▄▄▄▄▄▄▄▄",
     "  cold │████████████████████████████████████████████████",
   ]

@@ -53,10 +53,34 @@ pub fn chart_signs(frame: Frame) -> List<(Int, Char)> {
   (_, some(rest)) = text.cut_text("others │") else panic("it has no strip of changes")
   var signs = List<(Int, Char)>()
   for column, char in rest.cut('\n').0.char_list() {
-    if char is not ' ' { signs.push((column, char)) }
+    if char is not ' ' | '║' | '╎' { signs.push((column, char)) }
   }
 
   signs
+}
+
+pub data Marks { cursor: Int, sending: Int? }
+
+// The columns that are lit on the time axis. Each has its own line in all its other free cells, and
+// no other column has one.
+pub fn chart_marks(frame: Frame) -> Marks {
+  rows = frame.runs().map(cells_of)
+  axis = rows.find_where(cells => cells.any(cell => cell.text == "├")) else panic("it has no axis")
+  left = 1 + (rows[axis].find_where(cell => cell.text == "├") else panic("it has no axis"))
+  var cursors = List<Int>(), sendings = List<Int>()
+  for column in 0..48 {
+    style = rows[axis][left + column].style
+    free = if not style.reverse { " " } else if style.color == :numbered(231) { "║" } else { "╎" }
+    if free == "║" { cursors.push(column) }
+    if free == "╎" { sendings.push(column) }
+    for cells in rows[axis - 11..axis + 8] {
+      text = cells[left + column].text
+      if text is " " | "║" | "╎" and text != free { panic("column {column} is marked in part") }
+    }
+  }
+
+  if cursors.size != 1 or sendings.size > 1 { panic("the marks are at {cursors} and {sendings}") }
+  Marks { cursor: cursors[0], sending: sendings.first() }
 }
 
 fn line_color(cell: Run) -> Color? {

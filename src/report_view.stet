@@ -18,8 +18,10 @@ const readout_row = 21
 
 const keys: [(Str, Str)] = [
   ("↑↓", "bather"),
+  ("←→", "second"),
+  (", .", "complaint"),
   ("N", "next shift"),
-  ("R", "repeat this one"),
+  ("R", "repeat"),
   ("Q", "quit"),
 ]
 
@@ -37,6 +39,7 @@ pub fn draw(
   number: ShiftNumber,
   shift: Shift,
   chosen: Size,
+  cursor: Size,
   palette: ColorSupport,
 ) {
   draw_summary(edit frame, number, shift)
@@ -52,7 +55,7 @@ pub fn draw(
   frame.put(chart_column + 1, heading_row, heading(record), paint.strong)
   during = changes.during(shift.records, record.began_at(), record.ended_at)
   var chart = Frame.new(chart_view.size)
-  chart_view.draw(edit chart, record, during, palette)
+  chart_view.draw(edit chart, record, during, cursor, palette)
   frame.put_frame(chart_column, heading_row + 1, chart)
 
   paint.put_keys(edit frame, 1, paint.rows - 1, keys)

@@ -14,9 +14,9 @@ fn report(number: ShiftNumber, name: Str) -> Frame {
   drawn(number, shift, chosen else panic("{name} didn't come"))
 }
 
-fn drawn(number: ShiftNumber, shift: Shift, chosen: Size) -> Frame {
+fn drawn(number: ShiftNumber, shift: Shift, chosen: Size, cursor: Size = 0) -> Frame {
   var frame = Frame.new((paint.columns, paint.rows))
-  draw(edit frame, number, shift, chosen, :ansi256)
+  draw(edit frame, number, shift, chosen, cursor, :ansi256)
   frame
 }
 
@@ -223,8 +223,10 @@ fn expect_true_charts(number: ShiftNumber, turns: [Turn]) {
   while not shift.is_over() { shift.tick() }
   expect shift.records.size == 12
   for chosen, record in shift.records {
-    frame = drawn(number, shift, chosen)
     (guest, samples) = (record.visit.bather.guest, record.visit.samples)
+
+    // Wherever the marks are, they hide nothing.
+    frame = drawn(number, shift, chosen, (samples.size - 1) * chosen / 11)
     expect frame.text().contains("{guest.name} wanted") and frame.text().contains("> {guest.name}")
     expect frame.text().contains("shower {record.shower + 1}, {record.visit.bather.yelps} yelp")
     expect_every_yelp(frame, samples)
@@ -272,6 +274,7 @@ test "every yelp shows, however wildly the water swings" {
     edit frame,
     Record { shower: 0, visit, ended_at: visit.samples.size },
     [],
+    0,
     :ansi256,
   )
   expect visit.bather.yelps > 0

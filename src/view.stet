@@ -51,7 +51,8 @@ fn draw(edit frame: Frame, app: App, palette: ColorSupport) {
     :paused => draw_waiting(edit page, app, "Paused.", [("Space", "carry on"), ("Q", "quit")])
     :asking_to_quit =>
       draw_waiting(edit page, app, "Leave the shift?", [("Y", "leave"), ("Space", "carry on")])
-    :report(chosen) => report_view.draw(edit page, app.number, app.shift, chosen, palette)
+    :report(chosen, cursor) =>
+      report_view.draw(edit page, app.number, app.shift, chosen, cursor, palette)
   }
 
   // Just after a resize, the frame can be smaller than the page.

@@ -120,6 +120,59 @@ test "the shift ends with a chart for every bather" {
   expect game.screen() == screens[11]
 }
 
+// The report on an untouched shift, with this bather's chart just opened.
+fn Game.reporting(number: roster.ShiftNumber, name: Str) -> Game {
+  var game = Game.new(number)
+  game.finish()
+  game.choose(name)
+  game
+}
+
+fn Game.choose(edit self, name: Str) {
+  for _ in 0..12 {
+    @type_keys(down)
+    if @screen().contains("{name} wanted") { return }
+  }
+
+  panic("{name} didn't come")
+}
+
+// Where the cursor is after each of these keys.
+fn Game.cursors(edit self, keys: [Str]) -> List<Int> {
+  keys.map(key => {
+    @type_keys(key)
+    :report(_, cursor) = @app.screen else panic("the report isn't up")
+    Int(cursor)
+  })
+}
+
+test "the cursor goes by seconds and by complaints, and stops at the ends" {
+  var game = Game.reporting(95, "Dmitri")
+  expect game.cursors(["", ",", left, ".", ".", ".", "."]) == [0, 0, 0, 323, 330, 382, 382]
+  expect game.cursors([right, right, right, right, ",", ",", left])
+    == [392, 402, 407, 407, 382, 330, 320]
+  expect game.screen().contains("Dmitri wanted")
+  expect game.screen().contains("←→ second   , . complaint") and game.screen().contains("Q quit")
+}
+
+test "a chart always opens on its first complaint" {
+  var game = Game.new(95)
+  game.finish()
+  expect game.screen().contains("Rufus wanted") and game.cursors([""]) == [1]
+
+  game.choose("Noor")
+  expect game.cursors(["", left, ".", ".", down + up, right, up + down]) == [2, 0, 2, 80, 2, 12, 2]
+}
+
+test "the cursor's column is marked, and so is its portion's, if that left during the visit" {
+  var game = Game.reporting(95, "Dmitri")
+  expect helpers.chart_marks(game.frame()) == helpers.Marks { cursor: 0, sending: none }
+
+  // Of 40.8 seconds, these are 32.3 and 23.6.
+  game.type_keys(".")
+  expect helpers.chart_marks(game.frame()) == helpers.Marks { cursor: 38, sending: 27 }
+}
+
 test "the clock gives ten ticks a second, right up to the report" {
   var game = Game.new(), waited = 0
   while game.app.screen is :working {
@@ -228,7 +281,7 @@ test "at any size, only Y to the question leaves a shift, and nothing happens ou
 
       key = byte.lower_ascii()
       expect game.session.has_quit() == match before.screen {
-        :title | :report(_) => key == 'q'
+        :title | :report(_, _) => key == 'q'
         :working | :paused => false
         :asking_to_quit => key == 'y'
       }
@@ -252,13 +305,13 @@ test "a screen of any size can be drawn" (columns: u8, rows: u8) {
   expect game.screen().contains("Boiler") == (columns >= 80 and rows >= 24)
 }
 
-type Step = Int where 0 <= it < 12
+type Step = Int where 0 <= it < 14
 
 test "whatever is pressed, every screen can be drawn" (
   number: roster.ShiftNumber,
   steps: List<(Step, u8)>,
 ) {
-  keys = ["wwww", "ssss", "eeee", "dddd", "w", "d", left, right, down, " ", "q", "n"]
+  keys = ["wwww", "ssss", "eeee", "dddd", "w", "d", left, right, down, " ", "q", "n", ".", ","]
   var game = Game.new(number)
   for (step, ticks) in steps {
     game.type_keys(keys[step])
