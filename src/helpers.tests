@@ -83,6 +83,11 @@ pub fn chart_marks(frame: Frame) -> Marks {
   Marks { cursor: cursors[0], sending: sendings.first() }
 }
 
+// The readout's two rows, with one space between words.
+pub fn readout(frame: Frame) -> List<Text> {
+  frame.text().lines()[21..23].map(line => line.words().list().join(" "))
+}
+
 fn line_color(cell: Run) -> Color? {
   if cell.text.char_list()[0] is '⠁'..='⣿' { cell.style.color } else { none }
 }

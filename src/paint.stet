@@ -134,6 +134,9 @@ pub fn fill_row(edit frame: Frame, row: Int, runs: [tui.Run], background: Color)
 
 pub fn seconds(ticks: Size) -> Text { "{(F64(ticks) / F64(ticks_per_second)).to_fixed(1)}s" }
 
+// In full, with no trailing zeros.
+pub fn degrees(hundredths: Int) -> Text { "{F64(hundredths) / 100.0}°" }
+
 pub fn dollars(cents: Size) -> Text { "${cents / 100}.{(cents % 100).zero_pad(2)}" }
 
 expect seconds(42) == "4.2s" and seconds(100) == "10.0s"

@@ -1,10 +1,12 @@
-// The screen at the end of a shift: how it went, the list of bathers, and the chosen one's chart.
+// The screen at the end of a shift: how it went, the list of bathers, and the chosen one's chart
+// and readout.
 import colors { ColorSupport }
 import extra/tui { Frame }
 import ./bather { Bather }
 import ./changes
 import ./chart_view
-import ./paint
+import ./paint { degrees }
+import ./readout_view
 import ./roster { ShiftNumber }
 import ./shift { Record, Shift }
 
@@ -58,6 +60,10 @@ pub fn draw(
   chart_view.draw(edit chart, record, during, cursor, palette)
   frame.put_frame(chart_column, heading_row + 1, chart)
 
+  var readout = Frame.new(readout_view.size)
+  readout_view.draw(edit readout, shift, record, cursor)
+  frame.put_frame(0, readout_row, readout)
+
   paint.put_keys(edit frame, 1, paint.rows - 1, keys)
 }
 
@@ -91,6 +97,3 @@ fn heading(record: Record) -> Text {
   yelps = person.yelps.with_noun("yelp", "yelps")
   "{guest.name} wanted {degrees(guest.ideal)} ({range}), shower {record.shower + 1}, {yelps}"
 }
-
-// In full, with no trailing zeros.
-fn degrees(hundredths: Int) -> Text { "{F64(hundredths) / 100.0}°" }

@@ -63,6 +63,11 @@ pub fn Shift.next_booking(self, shower: ShowerIndex) -> Booking? {
   @bookings.first_where(booking => booking.shower == shower)
 }
 
+// The finished visit that had this stall in that tick.
+pub fn Shift.record_at(self, shower: ShowerIndex, tick: Int) -> read Record? {
+  @records.first_where(record => record.shower == shower and record.valves_at(tick) is not none)
+}
+
 pub fn Shift.turn(edit self, shower: ShowerIndex, valve: Valve, notches: i8) {
   claim @boiler == old @boiler
   claim every at in 0..shower_count {

@@ -173,6 +173,27 @@ test "the cursor's column is marked, and so is its portion's, if that left durin
   expect helpers.chart_marks(game.frame()) == helpers.Marks { cursor: 38, sending: 27 }
 }
 
+// The readout, once these keys have been typed.
+fn Game.read_after(edit self, keys: Str) -> List<Text> {
+  @type_keys(keys)
+  helpers.readout(@frame())
+}
+
+test "the readout follows Dmitri's complaints" {
+  var game = Game.reporting(95, "Dmitri")
+  expect game.read_after("") == ["║ 0.0s chilly 33.05°", "sent 53.5s before at H4 C6"]
+  expect game.read_after(".") == ["║ 32.3s freezing 31.7°", "╎ sent 8.7s before at H4 C6"]
+  expect game.read_after(".") == ["║ 33.0s chilly 31.82°", "╎ sent 8.7s before at H4 C6"]
+  expect game.read_after(".") == ["║ 38.2s freezing 31.74°", "╎ sent 9.2s before at H4 C6"]
+}
+
+test "standing water has no time or valves, and a dry bather has no portion" {
+  var game = Game.reporting(95, "Noor")
+  expect game.read_after("") == ["║ 0.2s freezing 28°", "standing water"]
+  expect game.read_after(left) == ["║ 0.0s dry", ""]
+  expect game.read_after("..") == ["║ 8.0s chilly 32.62°", "╎ sent 7.8s before at H4 C6"]
+}
+
 test "the clock gives ten ticks a second, right up to the report" {
   var game = Game.new(), waited = 0
   while game.app.screen is :working {
