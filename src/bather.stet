@@ -33,6 +33,12 @@ const yelp_margin = 3_00
 
 // What they make of water at this temperature, whatever its flow.
 pub fn Guest.grade(self, temperature: Temperature) -> Reaction {
+  claim result is not :dry | :trickle
+  claim (result is :freezing | :chilly) == (temperature < @coolest())
+  claim (result is :scalded | :too_warm) == (temperature > @warmest())
+  claim (result is :freezing | :scalded)
+    == (temperature < @coolest() - 3_00 or temperature > @warmest() + 3_00)
+
   excess = temperature - @ideal
   if excess.abs() > @tolerance + yelp_margin {
     if excess > 0 { :scalded } else { :freezing }

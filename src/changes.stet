@@ -9,8 +9,36 @@ pub type Event = arrival(name: Text) | departure(name: Text) | turn(before: Valv
 // `tick` is the first of the shift's ticks whose water it affects.
 pub data Change { tick: Int, shower: ShowerIndex, event: Event }
 
+// The record tells of this change. A turn is between two of the visit's own ticks, so the stall was
+// in use.
+pub spec fn Change.is_in(self, record: Record) -> Bool {
+  (samples, name) = (record.visit.samples, record.visit.bather.guest.name)
+  at = @tick - (record.ended_at + 1 - samples.size)
+  @shower == record.shower and samples.size > 0 and match @event {
+    :arrival(who) => who == name and at == 0 and has_flow(samples[at].valves)
+    :departure(who) => who == name and at == samples.size and has_flow(samples[at - 1].valves)
+    :turn(before, after) => 0 < at < samples.size
+      and before == samples[at - 1].valves
+      and after == samples[at].valves
+      and before != after
+  }
+}
+
+spec fn has_flow(valves: Valves) -> Bool { valves.hot + valves.cold > 0 }
+
 // The changes from one of the shift's ticks to another, inclusive, by time and then by shower.
 pub fn during(records: [Record], first: Int, last: Int) -> List<Change> {
+  // None is made up, and none is missed.
+  claim every change in result {
+    first <= change.tick <= last and any record in records { change.is_in(record) }
+  }
+
+  claim every change: Change {
+    every record in records {
+      if first <= change.tick <= last and change.is_in(record) { result.has(change) }
+    }
+  }
+
   var found = List<Change>()
   for record in records {
     for tick in first..last + 1 {
@@ -24,6 +52,10 @@ pub fn during(records: [Record], first: Int, last: Int) -> List<Change> {
 }
 
 fn event_at(record: Record, tick: Int) -> Event? {
+  claim every event: Event {
+    (result == event) == Change { tick, shower: record.shower, event }.is_in(record)
+  }
+
   name = record.visit.bather.guest.name
   match (record.valves_at(tick - 1), record.valves_at(tick)) {
     (none, some(after)) if after.is_open() => Event.arrival(name)

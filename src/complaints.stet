@@ -6,8 +6,39 @@ import ./water { Portion }
 // `earlier` is the portion that they felt before this one, even if they were dry in between.
 pub data Complaint { grade: Reaction, portion: Portion, earlier: Portion? }
 
+// They felt this portion at some tick before `at`, and no other since.
+spec fn was_felt_last(visit: Visit, at: Int, portion: Portion?) -> Bool {
+  if portion is none {
+    every tick in 0..at { visit.samples[tick].felt is none }
+  } else {
+    any tick in 0..at {
+      visit.samples[tick].felt == portion
+        and every later in tick + 1..at { visit.samples[later].felt is none }
+    }
+  }
+}
+
 pub fn beginning_at(visit: Visit, at: Size) -> Complaint? {
   require at < visit.samples.size
+
+  spec felt = visit.samples[at].felt
+  spec bather = visit.bather.guest
+  claim if result is some(complaint) {
+    felt == complaint.portion
+      and complaint.grade == bather.grade(complaint.portion.temperature)
+      and was_felt_last(visit, at, complaint.earlier)
+  }
+
+  // One begins just when the portion is outside their range, and in another grade than the last.
+  claim every last: Portion? {
+    if was_felt_last(visit, at, last) {
+      (result is not none)
+        == (felt is some(now)
+          and bather.grade(now.temperature) is not :content
+          and not (last is some(before)
+            and bather.grade(before.temperature) == bather.grade(now.temperature)))
+    }
+  }
 
   portion = try visit.samples[at].felt
   earlier = visit.samples[..at].last_where(sample => sample.felt is not none)?.felt
