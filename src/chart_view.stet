@@ -40,7 +40,7 @@ const wanted_color: tui.Color = :numbered(22)
 // darker green, and the lines would be lost on a brighter one, so a dim row is gray.
 table Shade | background: tui.Color {
   green     | wanted_color
-  dim       | :numbered(235)
+  dim       | :numbered(237)
   plain     | :usual
 }
 
@@ -197,7 +197,7 @@ pub fn draw_legend(edit frame: Frame, column: Int, row: Int, palette: ColorSuppo
   frame.put(column, row + 2, "▄▆ valves", paint.quiet)
   for at, sign in Sign.all {
     frame.put(column + at % 2 * 10, row + 3 + at / 2, sign.symbol, paint.plain)
-    frame.append("  {sign.meaning}", paint.quiet)
+    frame.append(" {sign.meaning}", paint.quiet)
   }
 }
 

@@ -140,3 +140,8 @@ test "the strip has a sign for each kind of change elsewhere, and another for a 
   frame = drawn(visit_of(38_00, List.filled(480, Temperature(38_00))), :ansi256, during)
   expect chart_signs(frame) == [(0, '+'), (1, '↕'), (2, '*'), (47, '-')]
 }
+
+test "in 16 colors, a dim row is still stippled in green on black" {
+  expect tui.format_runs([tui.Run { text: "░", style: Shade.dim.style() }], :ansi16)
+    == "\x1b[0;32;40m░\x1b[0m"
+}

@@ -102,7 +102,7 @@ fn look_of(cells: [Run]) -> Look {
   if cells.any(cell => cell.style.background != background) { panic("the row is patchy") }
   match background {
     :numbered(22) => :green
-    :numbered(235) => :dim
+    :numbered(237) => :dim
     :usual => :plain
     else => panic("the row has an unknown shade")
   }

@@ -87,7 +87,7 @@ fn left_side(frame: Frame) -> List<Text> {
 
 test "the legend says what the lines, the band, the bars and the signs are" {
   expect left_side(report(19, "Wilbur"))[16..21] == [
-    "⠒⠒ felt   ⠒⠒ sent", "wanted    partly", "▄▆ valves", "+  came   -  left", "↕  turned *  mixed",
+    "⠒⠒ felt   ⠒⠒ sent", "wanted    partly", "▄▆ valves", "+ came    - left", "↕ turned  * mixed",
   ]
 }
 
