@@ -11,7 +11,7 @@
 8. On a chart, no green row holds a temperature that the bather would complain of, and no plain row holds one that's strictly inside their range.
 9. No temperature is shown as a number during a shift, since a thermometer would make the delay harmless. There's only the color of the water, and what the bathers say.
 10. Once a bather's flow has been steady for two seconds, they change their mind about a trickle once at most, for as long as it stays steady. Such a change is to a trickle only below three portions a second, and from one only above three.
-11. Every yelp shows on the bather's chart, in its own color, where and when it happened.
+11. Every yelp shows on the bather's chart, in its own color, where and when it happened. In 16 colors it shares its hue with the milder complaint, and the readout names it.
 12. A complaint is never blamed on anything that happened after its water left the valves, or on a turn at an empty stall.
 13. Every time, temperature, valve and change in the report is what really happened.
 
