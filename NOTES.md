@@ -1,5 +1,8 @@
 # Notes
 
+## Open question
+- Should a zoomed chart show the yelps that are off it? Water that's 5.5° from the ideal is always a yelp, and the zoom would hide it, against rule 11. So the line stops at the edge as asked, and an arrow stands for the yelp. If you'd rather have nothing there, rule 11 has to be limited to charts that are zoomed out.
+
 ## Rules that must always hold
 1. Water leaves each pipe in the order it entered, in whole measured portions. No portion is lost, made up or changed on the way.
 2. The available flow is shared according to all the open valves. The showers never get more than there is, a shut valve gets nothing, and opening one valve never gives another more.
@@ -14,6 +17,8 @@
 11. Every yelp shows on the bather's chart, in its own color, where and when it happened. In 16 colors it shares its hue with the milder complaint, and the readout names it.
 12. A complaint is never blamed on anything that happened after its water left the valves, or on a turn at an empty stall.
 13. Every time, temperature, valve and change in the report is what really happened.
+14. Zooming never moves the cursor or a mark, and never changes the readout, the strip or the valves' bars.
+15. Pressing Z twice leaves the report exactly as it was.
 
 ## Other rules
 - A shift has twelve guests, and ends when the last one leaves. Its number decides who comes, when and where. Shift 9999 is followed by shift 1.
@@ -39,6 +44,9 @@
 - A chart's felt line is in the color of the bather's reaction. Where both lines share a cell, only the felt one shows.
 - A cell that stands for a tick of yelping has that yelp's color, even in the first eight seconds, so a brief shock can look up to a column longer at each end. Any other cell has the color of its last tick.
 - The rise or fall that leads to a tick is part of that tick. But where the way to one yelp crosses the cell in which the opposite yelp was felt, that cell keeps its color.
+- Z zooms a chart in and out, and does nothing outside the report. The zoom stays on for every bather until Z is pressed again, and each new report comes up zoomed out. While it's on, it says "zoomed" below the temperatures, whatever the scale was before.
+- Zoomed in, each of the eleven rows is one degree, and water that's 5.5° or more from the ideal is off the chart. A line runs to that edge and stops, and comes back in from it. One that jumps from beyond one edge to beyond the other crosses the whole chart.
+- A yelp that's off the chart belongs to the cell at that edge, in its own column. If the felt line has no dots there, the cell shows ▲ or ▼ in the yelp's color, which covers the sent line as the felt one would. The legend explains the arrows only while a yelp is off the chart.
 - In 256 colors, a dim row is one solid shade. With fewer, that shade can't be told from the background, so the row is stippled.
 - A chart's cursor stands on one tick, and moves by a second, as far as the first or last. A chart always opens on its first complaint, or else its first tick, which is 0.0s.
 - A complaint begins when a bather feels a portion that's chilly, freezing, too warm or scalding for them, and the one that they felt before it, if any, wasn't in that grade. That holds while they're testing the water, while a trickle hides it, and across a dry spell.
