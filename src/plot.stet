@@ -9,8 +9,9 @@ const blank_braille = 0x2800
 // The bit for each dot of a character, by its row from the top and then its column.
 const dot_bits: [[u8; 2]; 4] = [[0x01, 0x08], [0x02, 0x10], [0x04, 0x20], [0x40, 0x80]]
 
-// `height` is in dots above the bottom of the plot. An alert's style covers that of other points.
-pub data Point { height: Size, style: Style, is_alert: Bool = false }
+// `height` is in dots above the bottom of the plot, and may be beyond either edge. An alert's style
+// covers that of other points.
+pub data Point { height: Int, style: Style, is_alert: Bool = false }
 
 // A cell has one style, which is the last of its highest layer. The line that leads to one alert
 // can cross another, and mustn't hide it.
@@ -21,13 +22,14 @@ data Cell { dots: u8 = 0, style: Style = Style {}, layer: Layer = :ordinary }
 pub type Plot { lines: List<List<Cell>> }
 
 // Spreads the points evenly across the width, and joins each to the one before. A missing point
-// leaves a gap. Every point is drawn, even where several share a column, so no spike is lost.
+// leaves a gap. Every point is drawn, even where several share a column, so no spike is lost. The
+// line is cut off at the top and the bottom.
 pub fn Plot.new(columns: Size, rows: Size, points: [Point?]) -> Plot {
   require columns > 0
 
   var plot = Plot { lines: List.filled(rows, List.filled(columns, Cell {})) }
   width = columns * dots_per_column
-  var previous: Size? = none
+  var previous: Int? = none
   for at, point in points {
     if point is some(Point { height, style, is_alert }) {
       from = previous else height
@@ -49,8 +51,9 @@ pub fn Plot.new(columns: Size, rows: Size, points: [Point?]) -> Plot {
   plot
 }
 
-fn Plot.set(edit self, x: Size, y: Size, style: Style, layer: Layer) {
+fn Plot.set(edit self, x: Size, y: Int, style: Style, layer: Layer) {
   from_top = @lines.size * dots_per_row - 1 - y
+  if y < 0 or from_top < 0 { return }
   edit cell = @lines[from_top / dots_per_row][x / dots_per_column]
   cell.dots |= dot_bits[from_top % dots_per_row][x % dots_per_column]
   if Int(layer) >= Int(cell.layer) { cell = Cell { ..cell, style, layer } }

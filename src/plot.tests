@@ -1,4 +1,4 @@
-fn plotted(columns: Size, rows: Size, heights: [Size?]) -> Plot {
+fn plotted(columns: Size, rows: Size, heights: [Int?]) -> Plot {
   Plot.new(columns, rows, heights.map(each => each.map(height => Point {
     height,
     style: Style {},
@@ -8,7 +8,7 @@ fn plotted(columns: Size, rows: Size, heights: [Size?]) -> Plot {
 fn Plot.text(self) -> List<Text> {
   var frame = Frame.new((10, @lines.size))
   @draw(edit frame, 0, 0)
-  frame.text().lines().map(line => "{line.trim_end()}")
+  frame.text().split('\n').map(line => "{line.trim_end()}")
 }
 
 test "a few points are stretched across the width, and joined" {
@@ -18,10 +18,24 @@ test "a few points are stretched across the width, and joined" {
 test "a missing point leaves a gap" { expect plotted(3, 1, [0, none, 3]).text() == ["⣀ ⠉"] }
 
 test "a spike shows among many points" {
-  var heights = List<Size?>()
+  var heights = List<Int?>()
   for at in 0..400 {
     heights.push(if at == 120 { 3 } else { 0 })
   }
 
   expect plotted(2, 1, heights).text() == ["⣸⣀"]
+}
+
+test "a line runs to the edge and stops, and comes back in from that edge" {
+  (above, below) = each((8, -1), (90, -90))
+  expect plotted(4, 2, [4, above, above, 4]).text() == ["⣀⡇ ⣇", ""]
+  expect plotted(4, 2, [3, below, below, 3]).text() == ["", "⠉⡇ ⡏"]
+}
+
+test "a line from beyond one edge to beyond the other crosses the plot" {
+  expect plotted(3, 2, [8, -1, 8]).text() == [" ⡇⡇", " ⡇⡇"]
+}
+
+test "no line leads over a gap to the edge, or back from it" {
+  expect plotted(5, 1, [1, none, each(4, -1), none, 1]).text() == ["⠤   ⠤"]
 }
