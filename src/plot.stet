@@ -4,6 +4,9 @@ import extra/tui { Frame, Style }
 pub const dots_per_column = 2
 pub const dots_per_row = 4
 
+pub const up_arrow = '▲'
+pub const down_arrow = '▼'
+
 const blank_braille = 0x2800
 
 // The bit for each dot of a character, by its row from the top and then its column.
@@ -17,7 +20,8 @@ pub data Point { height: Int, style: Style, is_alert: Bool = false }
 // can cross another, and mustn't hide it.
 type Layer = ordinary | way_to_alert | alert
 
-data Cell { dots: u8 = 0, style: Style = Style {}, layer: Layer = :ordinary }
+// An arrow points to an alert that's beyond the edge. It shows only if the cell has no dots.
+data Cell { dots: u8 = 0, arrow: Char? = none, style: Style = Style {}, layer: Layer = :ordinary }
 
 pub type Plot { lines: List<List<Cell>> }
 
@@ -52,20 +56,33 @@ pub fn Plot.new(columns: Size, rows: Size, points: [Point?]) -> Plot {
 }
 
 fn Plot.set(edit self, x: Size, y: Int, style: Style, layer: Layer) {
-  from_top = @lines.size * dots_per_row - 1 - y
-  if y < 0 or from_top < 0 { return }
+  top = @lines.size * dots_per_row - 1
+  is_beyond = y < 0 or y > top
+  if is_beyond and layer is not :alert { return }
+
+  // An alert that's beyond an edge still takes the nearest cell, but gets no dot there.
+  from_top = top - y.clamp(0, top)
   edit cell = @lines[from_top / dots_per_row][x / dots_per_column]
-  cell.dots |= dot_bits[from_top % dots_per_row][x % dots_per_column]
+  if is_beyond {
+    cell.arrow = if y < 0 { down_arrow } else { up_arrow }
+  } else {
+    cell.dots |= dot_bits[from_top % dots_per_row][x % dots_per_column]
+  }
+
   if Int(layer) >= Int(cell.layer) { cell = Cell { ..cell, style, layer } }
 }
 
-// Leaves the frame as it was wherever there are no dots.
+// Leaves the frame as it was wherever there are no dots and no arrow.
 pub fn Plot.draw(self, edit frame: Frame, left: Int, top: Int) {
   for row, line in @lines {
     for column, cell in line {
-      if cell.dots == 0 { continue }
-      braille = Char.of(u32(cell.dots) + blank_braille) else panic("it's a Braille pattern")
-      frame.put(left + column, top + row, "{braille}", cell.style)
+      symbol = cell.symbol() else continue
+      frame.put(left + column, top + row, "{symbol}", cell.style)
     }
   }
+}
+
+fn Cell.symbol(self) -> Char? {
+  if @dots == 0 { return @arrow }
+  Char.of(u32(@dots) + blank_braille) else panic("it's a Braille pattern")
 }

@@ -39,3 +39,20 @@ test "a line from beyond one edge to beyond the other crosses the plot" {
 test "no line leads over a gap to the edge, or back from it" {
   expect plotted(5, 1, [1, none, each(4, -1), none, 1]).text() == ["⠤   ⠤"]
 }
+
+const alarm = Style { bold: true }
+
+fn alert(height: Int) -> Point? { Point { height, style: alarm, is_alert: true } }
+fn calm(height: Int) -> Point? { Point { height, style: Style {} } }
+
+test "an alert beyond the edge has an arrow, wherever its line doesn't show" {
+  expect Plot.new(5, 2, [calm(4), alert(8), alert(90), alert(8), calm(4)]).text() == ["⣀⡇▲▲⣇", ""]
+  expect Plot.new(5, 2, [alert(-1), alert(-90), calm(3), alert(-1), alert(-1)]).text()
+    == ["", "▼▼⡏⡇▼"]
+}
+
+test "an alert beyond the edge keeps its style in the cell where the line comes back" {
+  plot = Plot.new(1, 2, [alert(8), calm(0)])
+  expect plot.text() == ["⢸", "⢸"]
+  expect plot.lines.map(line => line[0].style) == [alarm, Style {}]
+}
