@@ -6,7 +6,12 @@ import ./shift { Shift }
 import ./water { ticks_per_second }
 
 // The cursor is a tick of the chosen bather's visit, counted from 0.
-pub type Screen = title | working | paused | asking_to_quit | report(chosen: Size, cursor: Size)
+pub type Screen =
+  | title
+  | working
+  | paused
+  | asking_to_quit
+  | report(chosen: Size, cursor: Size, is_zoomed: Bool)
 
 pub type App {
   pub readonly number: ShiftNumber,
@@ -23,12 +28,12 @@ pub fn App.new(number: ShiftNumber, screen: Screen = :title) -> App {
 pub fn App.tick(edit self) {
   require @screen is :working
 
-  // The report comes up just when the shift is over.
+  // The report comes up just when the shift is over, and is zoomed out.
   claim @shift == (old @shift).ticked()
-  claim if @shift.is_over() { @screen is :report(0, _) } else { @screen is :working }
+  claim if @shift.is_over() { @screen is :report(0, _, false) } else { @screen is :working }
 
   @shift.tick()
-  if @shift.is_over() { @open_chart(0) }
+  if @shift.is_over() { @open_chart(0, is_zoomed: false) }
 }
 
 pub fn App.pause(edit self) {
@@ -42,15 +47,15 @@ pub fn App.pause(edit self) {
 pub fn App.press(edit self, key: Key) {
   // Until the report, no key touches the water or a bather, or cuts the shift short. Unless the
   // clock is running, none turns a valve either.
-  claim if old @screen is not :report(_, _) {
-    @shift.is_same_moment(old @shift) and @screen is not :report(_, _)
+  claim if old @screen is not :report(_, _, _) {
+    @shift.is_same_moment(old @shift) and @screen is not :report(_, _, _)
   }
 
   claim if old @screen is :title | :paused | :asking_to_quit { @shift == old @shift }
 
   // The report's records stay as they are, until N or R starts another shift.
-  claim if old @screen is :report(_, _) and key is not :char('n' | 'N' | 'r' | 'R') {
-    @shift == old @shift and @screen is :report(_, _)
+  claim if old @screen is :report(_, _, _) and key is not :char('n' | 'N' | 'r' | 'R') {
+    @shift == old @shift and @screen is :report(_, _, _)
   }
 
   // No one key throws a shift away.
@@ -72,7 +77,7 @@ pub fn App.press(edit self, key: Key) {
   match @screen {
     :working => @press_at_work(lower)
     :title | :paused | :asking_to_quit => @press_while_waiting(lower)
-    :report(chosen, cursor) => @press_in_report(lower, chosen, cursor)
+    :report(chosen, cursor, is_zoomed) => @press_in_report(lower, chosen, cursor, is_zoomed)
   }
 }
 
@@ -102,15 +107,19 @@ fn App.press_while_waiting(edit self, key: Key) {
 }
 
 // No key for the valves leaves the report, since the shift can end as one is pressed.
-fn App.press_in_report(edit self, key: Key, chosen: Size, cursor: Size) {
+fn App.press_in_report(edit self, key: Key, chosen: Size, cursor: Size, is_zoomed: Bool) {
   visit = @shift.records[chosen].visit
   match key {
-    :up => @open_chart((chosen - 1).floor_mod(@shift.records.size))
-    :down => @open_chart((chosen + 1) % @shift.records.size)
-    :left => @screen = :report(chosen, max(cursor - ticks_per_second, 0))
-    :right => @screen = :report(chosen, min(cursor + ticks_per_second, visit.samples.size - 1))
-    :char(',') => @screen = :report(chosen, complaints.last_before(visit, cursor) else cursor)
-    :char('.') => @screen = :report(chosen, complaints.first_from(visit, cursor + 1) else cursor)
+    :up => @open_chart((chosen - 1).floor_mod(@shift.records.size), is_zoomed)
+    :down => @open_chart((chosen + 1) % @shift.records.size, is_zoomed)
+    :left => @screen = :report(chosen, max(cursor - ticks_per_second, 0), is_zoomed)
+    :right =>
+      @screen = :report(chosen, min(cursor + ticks_per_second, visit.samples.size - 1), is_zoomed)
+    :char(',') =>
+      @screen = :report(chosen, complaints.last_before(visit, cursor) else cursor, is_zoomed)
+    :char('.') =>
+      @screen = :report(chosen, complaints.first_from(visit, cursor + 1) else cursor, is_zoomed)
+    :char('z') => @screen = :report(chosen, cursor, not is_zoomed)
     :char('n') => self = App.new(@number % max_shift_number + 1, :working)
     :char('r') => self = App.new(@number, :working)
     :char('q') => @has_quit = true
@@ -118,6 +127,7 @@ fn App.press_in_report(edit self, key: Key, chosen: Size, cursor: Size) {
   }
 }
 
-fn App.open_chart(edit self, chosen: Size) {
-  @screen = :report(chosen, complaints.first_from(@shift.records[chosen].visit, 0) else 0)
+fn App.open_chart(edit self, chosen: Size, is_zoomed: Bool) {
+  cursor = complaints.first_from(@shift.records[chosen].visit, 0) else 0
+  @screen = :report(chosen, cursor, is_zoomed)
 }

@@ -104,6 +104,9 @@ fn Scale.fitting(visit: Visit) -> Scale {
   Scale { ideal, step: (2 * furthest / (temperature_rows * 1_00) + 1) * 1_00 }
 }
 
+// A degree for each row, whatever that leaves off the chart.
+fn Scale.zoomed(guest: Guest) -> Scale { Scale { ideal: guest.ideal, step: 1_00 } }
+
 spec fn Scale.fits(self, temperature: Temperature?) -> Bool {
   degrees = temperature else return true
   2 * (degrees - @ideal).abs() < temperature_rows * @step
@@ -121,8 +124,10 @@ fn Scale.point(self, temperature: Temperature?, style: Style, is_alert: Bool = f
     point.style == style and point.is_alert == is_alert and row >= 0 and @holds(row, degrees)
   }
 
+  // Water that's right on the bottom edge is off the chart, as it is on the top one.
   above_bottom = (try temperature) - @ideal + temperature_rows * @step / 2
-  Point { height: above_bottom * dots_per_row / @step, style, is_alert }
+  height = if above_bottom > 0 { above_bottom * dots_per_row / @step } else { -1 }
+  Point { height, style, is_alert }
 }
 
 // The temperature that a row is labeled with.
@@ -170,13 +175,16 @@ pub fn draw(
   record: Record,
   during: [Change],
   cursor: Size,
+  is_zoomed: Bool,
   palette: ColorSupport,
 ) {
   require cursor < record.visit.samples.size
 
   visit = record.visit
   marks = marked_columns(record, cursor)
-  draw_temperatures(edit frame, visit, marks, palette)
+  scale = if is_zoomed { Scale.zoomed(visit.bather.guest) } else { Scale.fitting(visit) }
+  draw_temperatures(edit frame, visit, scale, marks, palette)
+  if is_zoomed { frame.put(0, axis_row, "zoomed", paint.chosen) }
   draw_time_axis(edit frame, visit.samples.size, marks)
   draw_marks(edit frame, plot_left, strip_row, marks)
   draw_strip(edit frame, record, during)
@@ -204,8 +212,13 @@ pub fn draw_legend(edit frame: Frame, column: Int, row: Int, palette: ColorSuppo
 // The column that holds a tick of a visit that's this many ticks long.
 fn column_of(tick: Int, ticks: Size) -> Int { tick * plot_columns / ticks }
 
-fn draw_temperatures(edit frame: Frame, visit: Visit, marks: [(Int, Mark)], palette: ColorSupport) {
-  scale = Scale.fitting(visit)
+fn draw_temperatures(
+  edit frame: Frame,
+  visit: Visit,
+  scale: Scale,
+  marks: [(Int, Mark)],
+  palette: ColorSupport,
+) {
   for row in 0..temperature_rows {
     degrees = scale.label(row) / 1_00
     put_label(

@@ -16,20 +16,26 @@ fn visit_of(ideal: Temperature, sent: [Temperature], tolerance: Tolerance = 1_50
   stall.visit else panic("nobody is here")
 }
 
-fn drawn(visit: Visit, palette: ColorSupport, during: [Change] = []) -> Frame {
+fn drawn(
+  visit: Visit,
+  palette: ColorSupport,
+  during: [Change] = [],
+  is_zoomed: Bool = false,
+) -> Frame {
   var frame = Frame.new(size)
   draw(
     edit frame,
     Record { shower: 0, visit, ended_at: visit.samples.size },
     during,
     visit.samples.size - 1,
+    is_zoomed,
     palette,
   )
   frame
 }
 
-fn charted(visit: Visit) -> List<Text> {
-  drawn(visit, :ansi16).text().lines().map(line => "{line.trim_end()}")
+fn charted(visit: Visit, is_zoomed: Bool = false) -> List<Text> {
+  drawn(visit, :ansi16, is_zoomed: is_zoomed).text().lines().map(line => "{line.trim_end()}")
 }
 
 test "the chart sets what was felt against what was sent, and against the valves" {
@@ -60,6 +66,31 @@ test "the chart sets what was felt against what was sent, and against the valves
     "       │▄▄▄▄▄▄▄▄▄▄▄▄▄▄▄▄▄▄▄▄▄▄▄▄▄▄▄▄▄▄▄▄▄▄▄▄▄▄▄▄▄▄▄▄▄▄▄▄",
     "  cold │████████████████████████████████████████████████",
   ]
+}
+
+test "zoomed in, the lines stop at the edges, and arrows stand for the yelps beyond them" {
+  sent = List.filled(120, Temperature(38_00)) + List.filled(120, Temperature(46_00))
+  expect charted(visit_of(38_00, sent), is_zoomed: true)[..12] == [
+    "   43° │                        ⡇       ⡇▲▲▲▲▲▲▲▲▲▲▲▲▲▲▲",
+    "   42° │                        ⡇       ⡇      ╎       ║",
+    "   41° │                        ⡇       ⡇      ╎       ║",
+    "   40° │                        ⡇       ⡇      ╎       ║",
+    "   39° │                        ⡇       ⡇      ╎       ║",
+    "   38° │⠒⠒⠒⠒⠒⠒⠒⠒⡖⠒⠒⠒⠒⠒⠒⠒⠒⠒⠒⠒⠒⠒⠒⠒⠒⠒⠒⠒⠒⠒⠒⠒⠃      ╎       ║",
+    "   37° │        ⡇                              ╎       ║",
+    "   36° │        ⡇                              ╎       ║",
+    "   35° │        ⡇                              ╎       ║",
+    "   34° │        ⡇                              ╎       ║",
+    "   33° │▼▼▼▼▼▼▼▼⡇                              ╎       ║",
+    "zoomed ├0s──────────────────10s─────────────────20s─────",
+  ]
+}
+
+test "zoomed in, water is off the chart from 5.5° away, on either side" {
+  (water, degrees, symbol) =
+    each((43_49, 43, '⠉'), (43_50, 43, '▲'), (32_51, 33, '⣀'), (32_50, 33, '▼'))
+  lines = charted(visit_of(38_00, List.filled(240, Temperature(water))), is_zoomed: true)
+  expect lines[43 - degrees].ends_with("{symbol}".repeat(30))
 }
 
 test "any temperatures fit on the chart" (

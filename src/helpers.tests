@@ -103,7 +103,7 @@ fn look_of(cells: [Run]) -> Look {
   match background {
     :numbered(22) => :green
     :numbered(237) => :dim
-    :usual => :plain
+    :usual | :numbered(233) => :plain  // The whole screen has a background of its own.
     else => panic("the row has an unknown shade")
   }
 }

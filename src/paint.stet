@@ -109,11 +109,11 @@ pub fn put_right(edit frame: Frame, row: Int, text: Str, style: Style) {
 }
 
 // Draws a row of keys, each followed by what it does.
-pub fn put_keys(edit frame: Frame, column: Int, row: Int, keys: [(Str, Str)]) {
+pub fn put_keys(edit frame: Frame, column: Int, row: Int, keys: [(Str, Str)], gap: Size = 3) {
   frame.put(column, row, "", plain)
   for (key, action) in keys {
     frame.append(key, strong)
-    frame.append(" {action}   ", quiet)
+    frame.append(" {action}" + " ".repeat(gap), quiet)
   }
 }
 

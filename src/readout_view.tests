@@ -29,7 +29,7 @@ fn expect_true_report(number: ShiftNumber, turns: [Turn]) -> List<Text> {
 
     for cursor in [0, 100 + 13 * chosen, stay.last - stay.first] {
       var screen = Frame.new((80, 24))
-      report_view.draw(edit screen, number, seen.shift, chosen, cursor, :ansi256)
+      report_view.draw(edit screen, number, seen.shift, chosen, cursor, false, :ansi256)
       marks = helpers.chart_marks(screen)
       expect (some(marks.cursor), marks.sending) == seen.marks(stay, stay.first + cursor)
       expect helpers.chart_signs(screen) == seen.signs(stay)

@@ -22,6 +22,7 @@ const keys: [(Str, Str)] = [
   ("↑↓", "bather"),
   ("←→", "second"),
   (", .", "complaint"),
+  ("Z", "zoom"),
   ("N", "next shift"),
   ("R", "repeat"),
   ("Q", "quit"),
@@ -42,6 +43,7 @@ pub fn draw(
   shift: Shift,
   chosen: Size,
   cursor: Size,
+  is_zoomed: Bool,
   palette: ColorSupport,
 ) {
   draw_summary(edit frame, number, shift)
@@ -57,14 +59,14 @@ pub fn draw(
   frame.put(chart_column + 1, heading_row, heading(record), paint.strong)
   during = changes.during(shift.records, record.began_at(), record.ended_at)
   var chart = Frame.new(chart_view.size)
-  chart_view.draw(edit chart, record, during, cursor, palette)
+  chart_view.draw(edit chart, record, during, cursor, is_zoomed, palette)
   frame.put_frame(chart_column, heading_row + 1, chart)
 
   var readout = Frame.new(readout_view.size)
   readout_view.draw(edit readout, shift, record, cursor)
   frame.put_frame(0, readout_row, readout)
 
-  paint.put_keys(edit frame, 1, paint.rows - 1, keys)
+  paint.put_keys(edit frame, 1, paint.rows - 1, keys, gap: 2)
 }
 
 fn draw_summary(edit frame: Frame, number: ShiftNumber, shift: Shift) {

@@ -16,7 +16,7 @@ fn report(number: ShiftNumber, name: Str) -> Frame {
 
 fn drawn(number: ShiftNumber, shift: Shift, chosen: Size, cursor: Size = 0) -> Frame {
   var frame = Frame.new((paint.columns, paint.rows))
-  draw(edit frame, number, shift, chosen, cursor, :ansi256)
+  draw(edit frame, number, shift, chosen, cursor, false, :ansi256)
   frame
 }
 
@@ -275,6 +275,7 @@ test "every yelp shows, however wildly the water swings" {
     Record { shower: 0, visit, ended_at: visit.samples.size },
     [],
     0,
+    false,
     :ansi256,
   )
   expect visit.bather.yelps > 0

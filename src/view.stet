@@ -51,8 +51,8 @@ fn draw(edit frame: Frame, app: App, palette: ColorSupport) {
     :paused => draw_waiting(edit page, app, "Paused.", [("Space", "carry on"), ("Q", "quit")])
     :asking_to_quit =>
       draw_waiting(edit page, app, "Leave the shift?", [("Y", "leave"), ("Space", "carry on")])
-    :report(chosen, cursor) =>
-      report_view.draw(edit page, app.number, app.shift, chosen, cursor, palette)
+    :report(chosen, cursor, is_zoomed) =>
+      report_view.draw(edit page, app.number, app.shift, chosen, cursor, is_zoomed, palette)
   }
 
   // Just after a resize, the frame can be smaller than the page.

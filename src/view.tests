@@ -141,7 +141,7 @@ fn Game.choose(edit self, name: Str) {
 fn Game.cursors(edit self, keys: [Str]) -> List<Int> {
   keys.map(key => {
     @type_keys(key)
-    :report(_, cursor) = @app.screen else panic("the report isn't up")
+    :report(_, cursor, _) = @app.screen else panic("the report isn't up")
     Int(cursor)
   })
 }
@@ -152,7 +152,8 @@ test "the cursor goes by seconds and by complaints, and stops at the ends" {
   expect game.cursors([right, right, right, right, ",", ",", left])
     == [392, 402, 407, 407, 382, 330, 320]
   expect game.screen().contains("Dmitri wanted")
-  expect game.screen().contains("←→ second   , . complaint") and game.screen().contains("Q quit")
+  expect game.screen().lines()[23].trim_end()
+    == " ↑↓ bather  ←→ second  , . complaint  Z zoom  N next shift  R repeat  Q quit"
 }
 
 test "a chart always opens on its first complaint" {
@@ -275,6 +276,53 @@ test "a complaint that a trickle hides has its cause, and a bather with no water
   expect game.read_after("") == ["║ 0.0s dry", ""] and game.read_after(".") == ["║ 0.0s dry", ""]
 }
 
+fn Game.is_zoomed(edit self) -> Bool { @screen().contains("zoomed ├") }
+
+test "Z changes only the sign on a chart whose rows were a degree already" {
+  var game = Game.reporting(35, "Kwame")
+  game.type_keys(".")
+  before = game.frame()
+  expect game.scale() == (39, 29) and not game.is_zoomed()
+
+  game.type_keys(each("z", "Z"))
+  expect game.is_zoomed() and game.screen().replace("zoomed", "      ") == before.text()
+  expect helpers.chart_rows(game.frame()) == helpers.chart_rows(before)
+  for frame in [before, game.frame()] {
+    lines = helpers.readout(frame)
+    expect lines[0].starts_with("║ 7.0s chilly 31.91°")
+      and lines[1].starts_with("╎ sent 7.0s before")
+    expect helpers.chart_marks(frame) == helpers.Marks { cursor: 7, sending: 0 }
+  }
+}
+
+// The labels of the chart's top row and its bottom one.
+fn Game.scale(edit self) -> (Int, Int) {
+  rows = helpers.chart_rows(@frame())
+  (rows[10].degrees, rows[0].degrees)
+}
+
+test "Z does nothing before the report, which comes up zoomed out" {
+  var game = Game { app: App.new(35), session: ui.Session.new((80, 24)) }
+  game.type_keys(each("", " ", "  ", " q"))
+  (frame, before) = (game.frame(), game.app)
+  game.type_keys(each("z", "Z"))
+  expect game.app == before and game.frame().runs() == frame.runs()
+
+  if game.app.screen is not :working { game.type_keys(" ") }
+  game.finish()
+  expect game.screen().contains("is over") and not game.is_zoomed()
+}
+
+test "the next report comes up zoomed out" {
+  var game = Game.reporting(35, "Kwame")
+  game.type_keys("z")
+  expect game.is_zoomed()
+
+  game.type_keys(each("r", "n"))
+  game.finish()
+  expect game.screen().contains("is over") and not game.is_zoomed()
+}
+
 test "the clock gives ten ticks a second, right up to the report" {
   var game = Game.new(), waited = 0
   while game.app.screen is :working {
@@ -376,14 +424,14 @@ fn every_screen() -> List<App> {
 test "at any size, only Y to the question leaves a shift, and nothing happens out of sight" {
   size = each((80, 24), (79, 24), (80, 23))
   for before in every_screen() {
-    for byte in "\r\t !0123456789abcdefghijklmnopqrstuvwxyzDENQRSWY".bytes {
+    for byte in "\r\t !0123456789abcdefghijklmnopqrstuvwxyzDENQRSWYZ".bytes {
       var game = Game { app: before, session: ui.Session.new((80, 24)) }
       game.resize(size)
       game.type_keys("{Char(byte)}")
 
       key = byte.lower_ascii()
       expect game.session.has_quit() == match before.screen {
-        :title | :report(_, _) => key == 'q'
+        :title | :report(_, _, _) => key == 'q'
         :working | :paused => false
         :asking_to_quit => key == 'y'
       }
@@ -407,13 +455,13 @@ test "a screen of any size can be drawn" (columns: u8, rows: u8) {
   expect game.screen().contains("Boiler") == (columns >= 80 and rows >= 24)
 }
 
-type Step = Int where 0 <= it < 14
+type Step = Int where 0 <= it < 15
 
 test "whatever is pressed, every screen can be drawn" (
   number: roster.ShiftNumber,
   steps: List<(Step, u8)>,
 ) {
-  keys = ["wwww", "ssss", "eeee", "dddd", "w", "d", left, right, down, " ", "q", "n", ".", ","]
+  keys = ["wwww", "ssss", "eeee", "dddd", "w", "d", left, right, down, " ", "q", "n", ".", ",", "z"]
   var game = Game.new(number)
   for (step, ticks) in steps {
     game.type_keys(keys[step])
