@@ -301,6 +301,81 @@ fn Game.scale(edit self) -> (Int, Int) {
   (rows[10].degrees, rows[0].degrees)
 }
 
+// The labels of the rows that have this look, from the bottom up.
+fn Game.rows_in(edit self, look: helpers.Look) -> List<Int> {
+  helpers.chart_rows(@frame()).filter(row => row.look == look).map(row => row.degrees)
+}
+
+fn Game.felt_rows(edit self) -> List<Int> {
+  helpers.chart_rows(@frame()).filter(row => row.has_felt_line).map(row => row.degrees)
+}
+
+// The labels of the rows in which the sent line shows in this column.
+fn Game.sent_rows(edit self, column: Size) -> List<Int> {
+  rows = helpers.chart_rows(@frame()).filter(row => row.lines[column] == tui.Color.numbered(243))
+  rows.map(row => row.degrees)
+}
+
+test "zoomed in, a line that runs up to the top edge stops there" {
+  var game = Game.new(95)
+  game.report_after(1190, "1wwwwwwww", "Fern")
+  before = game.read_after("")
+  expect game.scale() == (45, 25) and before[0].starts_with("║ 4.1s")
+
+  expect game.read_after("z") == before and game.scale() == (40, 30)
+  expect game.rows_in(:green) == [34, 35, 36] and game.rows_in(:dim) == [33, 37]
+  expect game.felt_rows() == [32, 33, 34]
+  expect game.sent_rows(45).last_items(6) == [35, 36, 37, 38, 39, 40]
+  expect game.sent_rows(46).is_empty() and game.sent_rows(47).is_empty()
+}
+
+test "the zoom stays on for another complaint or bather, until Z brings the screen back" {
+  var game = Game.new(95)
+  game.report_after(1190, "1wwwwwwww", "Fern")
+  before = game.frame()
+  expect game.read_after("z.")[0].starts_with("║ 13.8s") and game.scale() == (40, 30)
+
+  game.type_keys(down)
+  expect game.screen().contains("Zelda wanted") and game.is_zoomed()
+  expect game.read_after(up)[0].starts_with("║ 4.1s") and game.scale() == (40, 30)
+  expect game.screen().contains("Fern wanted") and game.is_zoomed()
+
+  game.type_keys("z")
+  expect game.frame().runs() == before.runs()
+}
+
+test "the zoom finds a green row where there was none, and a line stops at the bottom edge" {
+  var game = Game.new(95)
+  game.report_after(1535, "5ssss", "Dmitri")
+  expect game.scale() == (61, 11) and game.rows_in(:green).is_empty()
+
+  game.type_keys("z")
+  expect game.scale() == (41, 31)
+  expect game.rows_in(:green) == [36] and game.rows_in(:dim) == [35, 37]
+  expect game.felt_rows() == [32, 33] and game.sent_rows(45).first() == 31
+  expect game.sent_rows(46).is_empty() and game.sent_rows(47).is_empty()
+}
+
+test "zoomed in, a slip that lasts one tick runs up to the edge and back" {
+  var game = Game.new(95)
+  while game.app.shift.now < 1000 { game.app.tick() }
+  game.type_keys("2dddddd")
+  game.report_after(1001, "eeeeee", "Zelda")
+  before = game.read_after("")
+  expect game.scale() == (59, 9)
+  expect before == [
+    "║ 13.4s too warm 38.13° too warm: 8.2s shower 2, H4 C6 → H4 C0",
+    "╎ sent 5.1s before at H4 C6 8.3s shower 2, H4 C0 → H4 C6",
+  ]
+
+  expect game.read_after("z") == before and game.scale() == (39, 29)
+  rows = helpers.chart_rows(game.frame())
+  expect game.sent_rows(8).last_items(5) == [35, 36, 37, 38, 39]
+  expect rows[10].lines.count(line => line is not none) == 1
+  expect game.felt_rows().last() == 38 and helpers.chart_marks(game.frame()).cursor == 13
+  expect rows[9].lines.find_where(line => line is some(color) and color != :numbered(243)) == 13
+}
+
 test "Z does nothing before the report, which comes up zoomed out" {
   var game = Game { app: App.new(35), session: ui.Session.new((80, 24)) }
   game.type_keys(each("", " ", "  ", " q"))
