@@ -3,12 +3,14 @@ import extra/tui { Color, Frame, Run }
 
 pub type Look = green | dim | plain
 
-// `degrees` is the row's label, and `lines` has the color of any line in each of its columns.
+// `degrees` is the row's label, and `lines` has the color of any line or arrow in each of its
+// columns.
 pub data ChartRow {
   degrees: Int,
   look: Look,
   has_felt_line: Bool,
   lines: List<Color?>,
+  arrows: List<Char?>,
   stippled: Int,
 }
 
@@ -25,6 +27,7 @@ pub fn chart_rows(frame: Frame) -> List<ChartRow> {
       look: look_of(cells),
       has_felt_line: cells.any(is_felt_line),
       lines: cells.map(line_color),
+      arrows: cells.map(arrow),
       stippled: cells.count(cell => cell.text == "░"),
     })
   }
@@ -89,8 +92,10 @@ pub fn readout(frame: Frame) -> List<Text> {
 }
 
 fn line_color(cell: Run) -> Color? {
-  if cell.text.char_list()[0] is '⠁'..='⣿' { cell.style.color } else { none }
+  if cell.text.char_list()[0] is '⠁'..='⣿' | '▲' | '▼' { cell.style.color } else { none }
 }
+
+fn arrow(cell: Run) -> Char? { cell.text.char_list().first_where(char => char is '▲' | '▼') }
 
 fn cells_of(runs: [Run]) -> List<Run> {
   cells = runs.flat_map(run => run.text.char_list().map(char => Run { ..run, text: "{char}" }))

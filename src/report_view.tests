@@ -7,16 +7,22 @@ import ./shower { Sample, Shower, Valve }
 import ./water { Temperature, Water }
 
 // The report on a shift in which no valve was touched, with this bather chosen.
-fn report(number: ShiftNumber, name: Str) -> Frame {
+fn report(number: ShiftNumber, name: Str, is_zoomed: Bool = false) -> Frame {
   var shift = Shift.new(roster.bookings(number))
   while not shift.is_over() { shift.tick() }
   chosen = shift.records.find_where(record => record.visit.bather.guest.name == name)
-  drawn(number, shift, chosen else panic("{name} didn't come"))
+  drawn(number, shift, chosen else panic("{name} didn't come"), is_zoomed: is_zoomed)
 }
 
-fn drawn(number: ShiftNumber, shift: Shift, chosen: Size, cursor: Size = 0) -> Frame {
+fn drawn(
+  number: ShiftNumber,
+  shift: Shift,
+  chosen: Size,
+  cursor: Size = 0,
+  is_zoomed: Bool = false,
+) -> Frame {
   var frame = Frame.new((paint.columns, paint.rows))
-  draw(edit frame, number, shift, chosen, cursor, false, :ansi256)
+  draw(edit frame, number, shift, chosen, cursor, is_zoomed, :ansi256)
   frame
 }
 
@@ -132,21 +138,25 @@ fn nearest_row(rows: [ChartRow], temperature: Int) -> Int {
     else panic("it has no rows")
 }
 
-// The rows that a line crosses in a tick, on its way from the tick before.
-fn rows_crossed(rows: [ChartRow], temperatures: [Temperature?], tick: Size) -> List<Int> {
-  to = nearest_row(rows, temperatures[tick] else return [])
-  from = if tick > 0 and temperatures[tick - 1] is some(before) {
-    nearest_row(rows, before)
-  } else {
-    to
-  }
-
-  List.filled_by((to - from).abs() + 1, step => min(from, to) + step)
+// The same, but it's -1 or 11 for water that's off a zoomed chart.
+fn place(rows: [ChartRow], temperature: Int, is_zoomed: Bool) -> Int {
+  excess = temperature - rows[5].degrees * 100
+  if is_zoomed and excess >= 5_50 { return 11 }
+  if is_zoomed and excess <= -5_50 { return -1 }
+  nearest_row(rows, temperature)
 }
 
-fn expect_true_lines(frame: Frame, samples: [Sample]) {
+// The rows that a line crosses in a tick, on its way from the tick before.
+fn rows_crossed(places: [Int?], tick: Size) -> List<Int> {
+  to = places[tick] else return []
+  from = if tick > 0 and places[tick - 1] is some(before) { before } else { to }
+  List.filled_by(11, row => row).filter(row => min(from, to) <= row <= max(from, to))
+}
+
+fn expect_true_lines(frame: Frame, samples: [Sample], is_zoomed: Bool) {
   rows = chart_rows(frame)
-  (sent, felt) = (samples.map(each => each.sent), samples.map(each => each.felt?.temperature))
+  sent = samples.map(each => each.sent.map(water => place(rows, water, is_zoomed)))
+  felt = samples.map(each => each.felt.map(water => place(rows, water.temperature, is_zoomed)))
   colors = samples.map(each => paint.reaction_style(each.reaction).color)
   columns = List.filled_by(samples.size, tick => tick * 48 / samples.size)
   ticks = List.filled_by(samples.size, tick => tick)
@@ -156,21 +166,31 @@ fn expect_true_lines(frame: Frame, samples: [Sample]) {
   // cross on its way to the opposite yelp.
   var cells = List.filled(11, List<Color?>.filled(48, none))
   for tick in ticks {
-    for row in rows_crossed(rows, sent, tick) { cells[row][columns[tick]] = Color.numbered(243) }
+    for row in rows_crossed(sent, tick) { cells[row][columns[tick]] = Color.numbered(243) }
   }
 
   for tick in ticks + yelps {
-    for row in rows_crossed(rows, felt, tick) { cells[row][columns[tick]] = colors[tick] }
+    for row in rows_crossed(felt, tick) { cells[row][columns[tick]] = colors[tick] }
   }
 
+  // A yelp that's off the chart has the cell at that edge, with an arrow unless the line is there.
+  var arrows = List.filled(11, List<Char?>.filled(48, none))
   for tick in yelps {
-    if felt[tick] is some(peak) { cells[nearest_row(rows, peak)][columns[tick]] = colors[tick] }
+    peak = felt[tick] else continue
+    cells[peak.clamp(0, 10)][columns[tick]] = colors[tick]
+    if peak == 11 { arrows[10][columns[tick]] = '▲' }
+    if peak == -1 { arrows[0][columns[tick]] = '▼' }
   }
 
-  for at, row in rows { expect row.lines == cells[at] }
+  for tick in ticks {
+    for row in rows_crossed(felt, tick) { arrows[row][columns[tick]] = none }
+  }
+
+  for at, row in rows { expect row.lines == cells[at] and row.arrows == arrows[at] }
 }
 
-// Every tick of every yelp can be seen in its own color, at its temperature and its time.
+// Every tick of every yelp can be seen in its own color, at its temperature and its time. If
+// that's off the chart, it's at the nearest edge.
 fn expect_every_yelp(frame: Frame, samples: [Sample]) {
   rows = chart_rows(frame)
   for tick, sample in samples {
@@ -226,16 +246,35 @@ fn expect_true_charts(number: ShiftNumber, turns: [Turn]) {
     (guest, samples) = (record.visit.bather.guest, record.visit.samples)
 
     // Wherever the marks are, they hide nothing.
-    frame = drawn(number, shift, chosen, (samples.size - 1) * chosen / 11)
+    cursor = (samples.size - 1) * chosen / 11
+    frame = drawn(number, shift, chosen, cursor)
     expect frame.text().contains("{guest.name} wanted") and frame.text().contains("> {guest.name}")
     expect frame.text().contains("shower {record.shower + 1}, {record.visit.bather.yelps} yelp")
     expect_every_yelp(frame, samples)
-    expect_true_lines(frame, samples)
+    expect_true_lines(frame, samples, is_zoomed: false)
     expect_true_bars(chart_bars(frame, "hot"), samples.map(sample => Int(sample.valves.hot)))
     expect_true_bars(chart_bars(frame, "cold"), samples.map(sample => Int(sample.valves.cold)))
     expect_true_times(frame, samples.size)
     expect_true_band(chart_rows(frame), guest.ideal, guest.tolerance)
+
+    zoomed = drawn(number, shift, chosen, cursor, is_zoomed: true)
+    expect chart_rows(zoomed).map(row => row.degrees)
+      == List.filled_by(11, row => guest.ideal / 100 - 5 + row)
+    expect_every_yelp(zoomed, samples)
+    expect_true_lines(zoomed, samples, is_zoomed: true)
+    expect_true_band(chart_rows(zoomed), guest.ideal, guest.tolerance)
+    expect_same_outside_rows(frame, zoomed)
   }
+}
+
+// The zoom leaves the marks alone, and all of the screen but the eleven rows and its own sign.
+fn expect_same_outside_rows(frame: Frame, zoomed: Frame) {
+  expect helpers.chart_marks(zoomed) == helpers.chart_marks(frame)
+  expect left_side(zoomed) == left_side(frame)
+
+  (before, after) = (frame.runs(), zoomed.runs())
+  expect after[..2] == before[..2] and after[14..] == before[14..]
+  expect zoomed.text().lines()[13] == frame.text().lines()[13].replace("       ├", "zoomed ├")
 }
 
 test "every chart shows what its bather was sent, felt and wanted, and where the valves stood" (
@@ -269,18 +308,19 @@ test "every yelp shows, however wildly the water swings" {
   }
 
   visit = stall.visit else panic("nobody is here")
+  is_zoomed = each(false, true)
   var frame = Frame.new(chart_view.size)
   chart_view.draw(
     edit frame,
     Record { shower: 0, visit, ended_at: visit.samples.size },
     [],
     0,
-    false,
+    is_zoomed,
     :ansi256,
   )
   expect visit.bather.yelps > 0
   expect_every_yelp(frame, visit.samples)
-  expect_true_lines(frame, visit.samples)
+  expect_true_lines(frame, visit.samples, is_zoomed)
 }
 
 test "a bather who was only ever cold has no contentment in their line" {
@@ -319,6 +359,12 @@ test "a yelp that isn't counted shows too, right to its end" {
   // A column is a second, and she freezes for four and a half.
   expect cells_in(frame, :freezing) == [(28, 0), (28, 1), (28, 2), (28, 3), (28, 4)]
   expect cells_in(frame, :content).first_items(2) == [(30, 4), (32, 4)]
+}
+
+test "that yelp still shows when the zoom leaves it off the chart" {
+  frame = report(95, "Agnes", is_zoomed: true)
+  expect cells_in(frame, :freezing) == [(29, 0), (29, 1), (29, 2), (29, 3), (29, 4)]
+  expect frame.text().contains("29° │▼▼▼▼")
 }
 
 test "the strip has the others' comings and goings, and not the bather's own" {
