@@ -87,6 +87,15 @@ fn marked_columns(record: Record, cursor: Size) -> List<(Int, Mark)> {
 // `step` is the difference between one row and the next.
 data Scale { ideal: Temperature, step: Temperature }
 
+// Zoomed in, each row is a degree, whatever that leaves off the chart.
+fn Scale.new(visit: Visit, is_zoomed: Bool) -> Scale {
+  if is_zoomed {
+    Scale { ideal: visit.bather.guest.ideal, step: 1_00 }
+  } else {
+    Scale.fitting(visit)
+  }
+}
+
 // The finest scale of whole degrees that has room for every temperature.
 fn Scale.fitting(visit: Visit) -> Scale {
   claim result.ideal == visit.bather.guest.ideal and result.step > 0 and result.step % 1_00 == 0
@@ -103,9 +112,6 @@ fn Scale.fitting(visit: Visit) -> Scale {
 
   Scale { ideal, step: (2 * furthest / (temperature_rows * 1_00) + 1) * 1_00 }
 }
-
-// A degree for each row, whatever that leaves off the chart.
-fn Scale.zoomed(guest: Guest) -> Scale { Scale { ideal: guest.ideal, step: 1_00 } }
 
 spec fn Scale.fits(self, temperature: Temperature?) -> Bool {
   degrees = temperature else return true
@@ -182,8 +188,7 @@ pub fn draw(
 
   visit = record.visit
   marks = marked_columns(record, cursor)
-  scale = if is_zoomed { Scale.zoomed(visit.bather.guest) } else { Scale.fitting(visit) }
-  draw_temperatures(edit frame, visit, scale, marks, palette)
+  draw_temperatures(edit frame, visit, Scale.new(visit, is_zoomed), marks, palette)
   if is_zoomed { frame.put(0, axis_row, "zoomed", paint.chosen) }
   draw_time_axis(edit frame, visit.samples.size, marks)
   draw_marks(edit frame, plot_left, strip_row, marks)
@@ -195,7 +200,21 @@ pub fn draw(
   draw_valve(edit frame, valve_row + valve_rows, "cold", cold, paint.cold)
 }
 
-pub fn draw_legend(edit frame: Frame, column: Int, row: Int, palette: ColorSupport) {
+pub fn has_yelp_off_chart(visit: Visit, is_zoomed: Bool) -> Bool {
+  scale = Scale.new(visit, is_zoomed)
+  visit.samples.any(sample => {
+    point = scale.point(sample.felt?.temperature, Style {}) else return false
+    sample.reaction.is_yelp and not (0 <= point.height < temperature_rows * dots_per_row)
+  })
+}
+
+pub fn draw_legend(
+  edit frame: Frame,
+  column: Int,
+  row: Int,
+  has_arrows: Bool,
+  palette: ColorSupport,
+) {
   frame.put(column, row, "⠒⠒ felt   ", paint.reaction_style(:content))
   frame.append("⠒⠒ sent", sent_style)
   frame.put(column, row + 1, Shade.green.filler(palette).repeat(2), Shade.green.style())
@@ -203,6 +222,10 @@ pub fn draw_legend(edit frame: Frame, column: Int, row: Int, palette: ColorSuppo
   frame.append(Shade.dim.filler(palette).repeat(2), Shade.dim.style())
   frame.append(" partly", paint.quiet)
   frame.put(column, row + 2, "▄▆ valves", paint.quiet)
+  if has_arrows {
+    frame.append(" {plot.up_arrow}{plot.down_arrow} beyond", paint.quiet)
+  }
+
   for at, sign in Sign.all {
     frame.put(column + at % 2 * 10, row + 3 + at / 2, sign.symbol, paint.plain)
     frame.append(" {sign.meaning}", paint.quiet)

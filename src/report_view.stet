@@ -52,10 +52,11 @@ pub fn draw(
     frame.put(1, list_row + at, list_entry(record.visit.bather, at == chosen), style)
   }
 
-  chart_view.draw_legend(edit frame, 1, legend_row, palette)
+  record = shift.records[chosen]
+  has_arrows = chart_view.has_yelp_off_chart(record.visit, is_zoomed)
+  chart_view.draw_legend(edit frame, 1, legend_row, has_arrows, palette)
   for row in heading_row..readout_row { frame.put(chart_column - 1, row, "┃", paint.faint) }
 
-  record = shift.records[chosen]
   frame.put(chart_column + 1, heading_row, heading(record), paint.strong)
   during = changes.during(shift.records, record.began_at(), record.ended_at)
   var chart = Frame.new(chart_view.size)

@@ -263,17 +263,31 @@ fn expect_true_charts(number: ShiftNumber, turns: [Turn]) {
     expect_every_yelp(zoomed, samples)
     expect_true_lines(zoomed, samples, is_zoomed: true)
     expect_true_band(chart_rows(zoomed), guest.ideal, guest.tolerance)
-    expect_same_outside_rows(frame, zoomed)
+    has_arrows = samples.any(
+      each => each.felt is some(water) and (water.temperature - guest.ideal).abs() >= 5_50
+    )
+    expect_same_outside_rows(frame, zoomed, has_arrows)
   }
 }
 
-// The zoom leaves the marks alone, and all of the screen but the eleven rows and its own sign.
-fn expect_same_outside_rows(frame: Frame, zoomed: Frame) {
+fn right_of_legend(runs: [tui.Run]) -> List<tui.Run> {
+  divider = runs.find_where(run => run.text == "┃") else panic("it has no divider")
+  runs[divider..]
+}
+
+// The zoom leaves the marks alone, and all of the screen but the eleven rows, its own sign and
+// the legend for any arrows.
+fn expect_same_outside_rows(frame: Frame, zoomed: Frame, has_arrows: Bool) {
   expect helpers.chart_marks(zoomed) == helpers.chart_marks(frame)
-  expect left_side(zoomed) == left_side(frame)
+  var expected = left_side(frame)
+  if has_arrows { expected[18] = "▄▆ valves ▲▼ beyond" }
+  expect left_side(zoomed) == expected
 
   (before, after) = (frame.runs(), zoomed.runs())
-  expect after[..2] == before[..2] and after[14..] == before[14..]
+  expect after[..2] == before[..2]
+    and after[14..18] == before[14..18]
+    and after[19..] == before[19..]
+  expect right_of_legend(after[18]) == right_of_legend(before[18])
   expect zoomed.text().lines()[13] == frame.text().lines()[13].replace("       ├", "zoomed ├")
 }
 
@@ -364,7 +378,7 @@ test "a yelp that isn't counted shows too, right to its end" {
 test "that yelp still shows when the zoom leaves it off the chart" {
   frame = report(95, "Agnes", is_zoomed: true)
   expect cells_in(frame, :freezing) == [(29, 0), (29, 1), (29, 2), (29, 3), (29, 4)]
-  expect frame.text().contains("29° │▼▼▼▼")
+  expect frame.text().contains("29° │▼▼▼▼") and frame.text().contains("▲▼ beyond")
 }
 
 test "the strip has the others' comings and goings, and not the bather's own" {
