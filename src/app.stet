@@ -58,6 +58,20 @@ pub fn App.press(edit self, key: Key) {
     @shift == old @shift and @screen is :report(_, _, _)
   }
 
+  // Z switches the report's zoom, and changes nothing else there or on any other screen.
+  claim if key is :char('z' | 'Z') {
+    if old @screen is :report(chosen, cursor, is_zoomed) {
+      self == App { ..old self, screen: :report(chosen, cursor, not is_zoomed) }
+    } else {
+      self == old self
+    }
+  }
+
+  // Any other key leaves the zoom as it is, for as long as the report is up.
+  claim if old @screen is :report(_, _, before) and @screen is :report(_, _, after) {
+    key is :char('z' | 'Z') or after == before
+  }
+
   // No one key throws a shift away.
   claim if old @screen is :working | :paused { @has_quit == old @has_quit }
   claim if old @screen is :asking_to_quit and key is not :char('y' | 'Y') {
@@ -79,6 +93,19 @@ pub fn App.press(edit self, key: Key) {
     :title | :paused | :asking_to_quit => @press_while_waiting(lower)
     :report(chosen, cursor, is_zoomed) => @press_in_report(lower, chosen, cursor, is_zoomed)
   }
+}
+
+// This is only for the proof below.
+fn App.after(self, key: Key) -> App? {
+  var app = self
+  app.press(key)
+  app
+}
+
+pub proof fn zooming_twice_changes_nothing(app: App, first: Key, second: Key) {
+  require first is :char('z' | 'Z') and second is :char('z' | 'Z')
+
+  claim if app.after(first) is some(once) and once.after(second) is some(twice) { twice == app }
 }
 
 fn App.press_at_work(edit self, key: Key) {

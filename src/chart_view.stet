@@ -89,6 +89,14 @@ data Scale { ideal: Temperature, step: Temperature }
 
 // Zoomed in, each row is a degree, whatever that leaves off the chart.
 fn Scale.new(visit: Visit, is_zoomed: Bool) -> Scale {
+  claim result.ideal == visit.bather.guest.ideal
+  claim if is_zoomed { result.step == 1_00 }
+  claim if not is_zoomed {
+    every sample in visit.samples {
+      result.fits(sample.sent) and result.fits(sample.felt?.temperature)
+    }
+  }
+
   if is_zoomed {
     Scale { ideal: visit.bather.guest.ideal, step: 1_00 }
   } else {
@@ -127,7 +135,11 @@ fn Scale.point(self, temperature: Temperature?, style: Style, is_alert: Bool = f
       and @fits(degrees)
       and @step % 2 == 0 {
     row = temperature_rows - 1 - point.height / dots_per_row
-    point.style == style and point.is_alert == is_alert and row >= 0 and @holds(row, degrees)
+    point.style == style
+      and point.is_alert == is_alert
+      and point.height >= 0
+      and row >= 0
+      and @holds(row, degrees)
   }
 
   // Water that's right on the bottom edge is off the chart, as it is on the top one.
@@ -167,6 +179,18 @@ pub proof fn band_is_true(scale: Scale, row: Row, person: Bather, temperature: T
   claim if scale.shade(row, person.guest) is :plain {
     (temperature - person.guest.ideal).abs() >= person.guest.tolerance
   }
+}
+
+// Zoomed in, water is beyond an edge just when it's 5.5° or more from the ideal on that side. So
+// no water is put in a row that doesn't hold it.
+pub proof fn zoom_is_true(visit: Visit, temperature: Temperature, style: Style, is_alert: Bool) {
+  spec scale = Scale.new(visit, true)
+  spec excess = temperature - visit.bather.guest.ideal
+
+  claim scale.point(temperature, style, is_alert) is some(point)
+    and (point.height < 0) == (excess <= -5_50)
+    and (point.height >= 11 * dots_per_row) == (excess >= 5_50)
+    and if excess.abs() < 5_50 { scale.holds(10 - point.height / dots_per_row, temperature) }
 }
 
 // The ideal is in the middle, and each row's label is a step above the next one's.
