@@ -381,6 +381,17 @@ test "that yelp still shows when the zoom leaves it off the chart" {
   expect frame.text().contains("29° │▼▼▼▼") and frame.text().contains("▲▼ beyond")
 }
 
+test "a brief complaint shows, though its cell ends in contentment" {
+  (is_zoomed, coldest, arrows) = each((false, 28, 0), (true, 29, 5))
+  frame = report(59, "Aino", is_zoomed)
+  expect cells_in(frame, :freezing) == List.filled_by(6, column => (coldest, column))
+  expect chart_rows(frame)[0].arrows
+    == List.filled_by(48, column => if column < arrows { some('▼') } else { none })
+
+  // She's chilly from 33.7s to 34.0s, at 31.99°.
+  expect cells_in(frame, :chilly) == [(32, 32)]
+}
+
 test "the strip has the others' comings and goings, and not the bather's own" {
   expect chart_signs(report(95, "Dmitri"))
     == [(7, '-'), (15, '+'), (27, '+'), (28, '-'), (38, '+'), (46, '-')]

@@ -356,11 +356,17 @@ test "the zoom finds a green row where there was none, and a line stops at the b
   expect game.sent_rows(46).is_empty() and game.sent_rows(47).is_empty()
 }
 
-test "zoomed in, a slip that lasts one tick runs up to the edge and back" {
+// Zelda's chart, when her cold valve was shut after this tick, and opened again after the next.
+fn Game.after_slip(tick: Size) -> Game {
   var game = Game.new(95)
-  while game.app.shift.now < 1000 { game.app.tick() }
+  while game.app.shift.now < tick { game.app.tick() }
   game.type_keys("2dddddd")
-  game.report_after(1001, "eeeeee", "Zelda")
+  game.report_after(tick + 1, "eeeeee", "Zelda")
+  game
+}
+
+test "zoomed in, a slip that lasts one tick runs up to the edge and back" {
+  var game = Game.after_slip(1000)
   before = game.read_after("")
   expect game.scale() == (59, 9)
   expect before == [
@@ -374,6 +380,26 @@ test "zoomed in, a slip that lasts one tick runs up to the edge and back" {
   expect rows[10].lines.count(line => line is not none) == 1
   expect game.felt_rows().last() == 38 and helpers.chart_marks(game.frame()).cursor == 13
   expect rows[9].lines.find_where(line => line is some(color) and color != :numbered(243)) == 13
+}
+
+// The labels of the rows in which the felt line has this reaction's color in this column.
+fn Game.reaction_rows(edit self, column: Size, reaction: Reaction) -> List<Int> {
+  color = paint.reaction_style(reaction).color
+  helpers.chart_rows(@frame()).filter(row => row.lines[column] == color).map(row => row.degrees)
+}
+
+test "a complaint that lasts two ticks has its color all the way up" {
+  (keys, rows) = each(("", [34, 39][..]), ("z", [32, 33, 34, 35, 36, 37, 38][..]))
+  var game = Game.after_slip(1000)
+  game.type_keys(keys)
+  expect game.reaction_rows(13, :too_warm) == rows and game.reaction_rows(13, :content).is_empty()
+  for column in [12, 14] {
+    expect game.reaction_rows(column, :too_warm).is_empty()
+    expect not game.reaction_rows(column, :content).is_empty()
+  }
+
+  expect helpers.chart_bars(game.frame(), "cold")
+    == List.filled_by(48, column => if column == 8 { 0 } else { 6 })
 }
 
 test "Z does nothing before the report, which comes up zoomed out" {
