@@ -3,7 +3,7 @@ import extra/tui { Color }
 import ./bather { Guest, Reaction }
 import ./helpers { ChartRow, Look, chart_bars, chart_rows, chart_signs }
 import ./roster { Booking, ShowerIndex }
-import ./shower { Sample, Shower, Valve }
+import ./shower { Sample, Shower, Valve, Visit }
 import ./water { Temperature, Water }
 
 // The report on a shift in which no valve was touched, with this bather chosen.
@@ -160,16 +160,25 @@ fn expect_true_lines(frame: Frame, samples: [Sample], is_zoomed: Bool) {
   colors = samples.map(each => paint.reaction_style(each.reaction).color)
   columns = List.filled_by(samples.size, tick => tick * 48 / samples.size)
   ticks = List.filled_by(samples.size, tick => tick)
+  complaints = ticks.filter(tick => samples[tick].reaction is :chilly | :too_warm | :trickle)
   yelps = ticks.filter(tick => samples[tick].reaction.is_yelp)
 
-  // Each coat covers the ones before. The last is for each yelp's own cell, which the line may
-  // cross on its way to the opposite yelp.
+  // Each coat covers the ones before. The cell in which a complaint or a yelp was felt gets
+  // another, since the line may cross it on the way to a different one.
   var cells = List.filled(11, List<Color?>.filled(48, none))
   for tick in ticks {
     for row in rows_crossed(sent, tick) { cells[row][columns[tick]] = Color.numbered(243) }
   }
 
-  for tick in ticks + yelps {
+  for tick in ticks + complaints {
+    for row in rows_crossed(felt, tick) { cells[row][columns[tick]] = colors[tick] }
+  }
+
+  for tick in complaints {
+    if felt[tick] is some(row) and 0 <= row <= 10 { cells[row][columns[tick]] = colors[tick] }
+  }
+
+  for tick in yelps {
     for row in rows_crossed(felt, tick) { cells[row][columns[tick]] = colors[tick] }
   }
 
@@ -197,6 +206,18 @@ fn expect_every_yelp(frame: Frame, samples: [Sample]) {
     if not sample.reaction.is_yelp { continue }
     row = nearest_row(rows, sample.felt?.temperature else panic("a dry bather yelped"))
     expect rows[row].lines[tick * 48 / samples.size] == paint.reaction_style(sample.reaction).color
+  }
+}
+
+// No cell that stands for a tick of complaint is green, whether it was felt there or is on the way.
+fn expect_no_green_complaint(frame: Frame, samples: [Sample], is_zoomed: Bool) {
+  rows = chart_rows(frame)
+  felt = samples.map(each => each.felt.map(water => place(rows, water.temperature, is_zoomed)))
+  for tick, sample in samples {
+    if sample.reaction is :content { continue }
+    for row in rows_crossed(felt, tick) {
+      expect rows[row].lines[tick * 48 / samples.size] != paint.reaction_style(:content).color
+    }
   }
 }
 
@@ -251,6 +272,7 @@ fn expect_true_charts(number: ShiftNumber, turns: [Turn]) {
     expect frame.text().contains("{guest.name} wanted") and frame.text().contains("> {guest.name}")
     expect frame.text().contains("shower {record.shower + 1}, {record.visit.bather.yelps} yelp")
     expect_every_yelp(frame, samples)
+    expect_no_green_complaint(frame, samples, is_zoomed: false)
     expect_true_lines(frame, samples, is_zoomed: false)
     expect_true_bars(chart_bars(frame, "hot"), samples.map(sample => Int(sample.valves.hot)))
     expect_true_bars(chart_bars(frame, "cold"), samples.map(sample => Int(sample.valves.cold)))
@@ -261,6 +283,7 @@ fn expect_true_charts(number: ShiftNumber, turns: [Turn]) {
     expect chart_rows(zoomed).map(row => row.degrees)
       == List.filled_by(11, row => guest.ideal / 100 - 5 + row)
     expect_every_yelp(zoomed, samples)
+    expect_no_green_complaint(zoomed, samples, is_zoomed: true)
     expect_true_lines(zoomed, samples, is_zoomed: true)
     expect_true_band(chart_rows(zoomed), guest.ideal, guest.tolerance)
     has_arrows = samples.any(
@@ -322,7 +345,28 @@ test "every yelp shows, however wildly the water swings" {
   }
 
   visit = stall.visit else panic("nobody is here")
-  is_zoomed = each(false, true)
+  expect visit.bather.yelps > 0
+  expect_true_felt_line(visit, is_zoomed: each(false, true))
+}
+
+// The flow is about three portions a second, so a trickle comes and goes among the other reactions.
+// A tolerance of 4° leaves room for a mild complaint that's off a zoomed chart.
+test "no complaint is drawn in green, however briefly it's made" {
+  (tolerance, swing) = (each(1_25, 2_00, 4_00), each(2_50, 4_50, 7_00))
+  var rng = random.new(each(1..=10)), stall = Shower.new(1)
+  stall.admit(Guest { name: "Mabel", ideal: 38_00, tolerance, stay: 560 })
+  for tick in 1..=rng.between(260, 560) {
+    temperature: Temperature = 38_00 + rng.between(-swing, swing)
+    drops = if rng.below(10) < 3 { 1000 } else { 0 }
+    stall.run(Water { drops, temperature }, Water { drops: 0, temperature }, tick)
+  }
+
+  visit = stall.visit else panic("nobody is here")
+  expect visit.samples.any(sample => sample.reaction is :trickle)
+  expect_true_felt_line(visit, is_zoomed: each(false, true))
+}
+
+fn expect_true_felt_line(visit: Visit, is_zoomed: Bool) {
   var frame = Frame.new(chart_view.size)
   chart_view.draw(
     edit frame,
@@ -332,8 +376,8 @@ test "every yelp shows, however wildly the water swings" {
     is_zoomed,
     :ansi256,
   )
-  expect visit.bather.yelps > 0
   expect_every_yelp(frame, visit.samples)
+  expect_no_green_complaint(frame, visit.samples, is_zoomed)
   expect_true_lines(frame, visit.samples, is_zoomed)
 }
 
