@@ -19,6 +19,7 @@
 13. Every time, temperature, valve and change in the report is what really happened.
 14. Zooming never moves the cursor or a mark, and never changes the readout, the strip or the valves' bars.
 15. Pressing Z twice leaves the report exactly as it was.
+16. The felt line is never green in a cell that stands for a tick of complaint.
 
 ## Other rules
 - A shift has twelve guests, and ends when the last one leaves. Its number decides who comes, when and where. Shift 9999 is followed by shift 1.
@@ -42,8 +43,8 @@
 - A chart's row that only touches an end of the bather's range is plain. On a coarse scale, even the ideal's row can be dim.
 - A chart's column covers about a second, and shows the valve's furthest move in that time, from where it stood as the second began. If it went both ways, the smaller move doesn't show.
 - A chart's felt line is in the color of the bather's reaction. Where both lines share a cell, only the felt one shows.
-- A cell that stands for a tick of yelping has that yelp's color, even in the first eight seconds, so a brief shock can look up to a column longer at each end. Any other cell has the color of its last tick.
-- The rise or fall that leads to a tick is part of that tick. But where the way to one yelp crosses the cell in which the opposite yelp was felt, that cell keeps its color.
+- A cell that stands for a tick of yelping has that yelp's color, even in the first eight seconds, so a brief shock can look up to a column longer at each end. Any other cell that stands for a tick of complaint has the color of chilly, too warm or a trickle. A dry tick has no dots, so no cell stands for it.
+- The rise or fall that leads to a tick is part of that tick. Among a cell's yelps, or else among its milder complaints, one that was felt in that cell comes before one whose line only passes through, and then the latest wins.
 - Z zooms a chart in and out, and does nothing outside the report. The zoom stays on for every bather until Z is pressed again, and each new report comes up zoomed out. While it's on, it says "zoomed" below the temperatures, whatever the scale was before.
 - Zoomed in, each of the eleven rows is one degree, and water that's 5.5° or more from the ideal is off the chart. A line runs to that edge and stops, and comes back in from it. One that jumps from beyond one edge to beyond the other crosses the whole chart.
 - A yelp that's off the chart belongs to the cell at that edge, in its own column. If the felt line has no dots there, the cell shows ▲ or ▼ in the yelp's color, which covers the sent line as the felt one would. The legend explains the arrows only while a yelp is off the chart.

@@ -2,11 +2,11 @@
 // time axis.
 import colors { ColorSupport }
 import extra/tui { Frame, Style }
-import ./bather { Bather, Guest }
+import ./bather { Bather, Guest, Reaction }
 import ./changes { Change, Event }
 import ./mains { Notch, max_notch }
 import ./paint
-import ./plot { Plot, Point, dots_per_row }
+import ./plot { Plot, Point, Urgency, dots_per_row }
 import ./shift { Record }
 import ./shower { Visit }
 import ./water { Temperature, ticks_per_second }
@@ -126,7 +126,7 @@ spec fn Scale.fits(self, temperature: Temperature?) -> Bool {
   2 * (degrees - @ideal).abs() < temperature_rows * @step
 }
 
-fn Scale.point(self, temperature: Temperature?, style: Style, is_alert: Bool = false) -> Point? {
+fn Scale.point(self, temperature: Temperature?, style: Style, urgency: Urgency = :calm) -> Point? {
   claim (result is none) == (temperature is none)
 
   // The point is on the chart, in a row that holds its temperature.
@@ -136,7 +136,7 @@ fn Scale.point(self, temperature: Temperature?, style: Style, is_alert: Bool = f
       and @step % 2 == 0 {
     row = temperature_rows - 1 - point.height / dots_per_row
     point.style == style
-      and point.is_alert == is_alert
+      and point.urgency == urgency
       and point.height >= 0
       and row >= 0
       and @holds(row, degrees)
@@ -145,7 +145,7 @@ fn Scale.point(self, temperature: Temperature?, style: Style, is_alert: Bool = f
   // Water that's right on the bottom edge is off the chart, as it is on the top one.
   above_bottom = (try temperature) - @ideal + temperature_rows * @step / 2
   height = if above_bottom > 0 { above_bottom * dots_per_row / @step } else { -1 }
-  Point { height, style, is_alert }
+  Point { height, style, urgency }
 }
 
 // The temperature that a row is labeled with.
@@ -183,11 +183,11 @@ pub proof fn band_is_true(scale: Scale, row: Row, person: Bather, temperature: T
 
 // Zoomed in, water is beyond an edge just when it's 5.5° or more from the ideal on that side. So
 // no water is put in a row that doesn't hold it.
-pub proof fn zoom_is_true(visit: Visit, temperature: Temperature, style: Style, is_alert: Bool) {
+pub proof fn zoom_is_true(visit: Visit, temperature: Temperature, style: Style, urgency: Urgency) {
   spec scale = Scale.new(visit, true)
   spec excess = temperature - visit.bather.guest.ideal
 
-  claim scale.point(temperature, style, is_alert) is some(point)
+  claim scale.point(temperature, style, urgency) is some(point)
     and (point.height < 0) == (excess <= -5_50)
     and (point.height >= 11 * dots_per_row) == (excess >= 5_50)
     and if excess.abs() < 5_50 { scale.holds(10 - point.height / dots_per_row, temperature) }
@@ -259,6 +259,11 @@ pub fn draw_legend(
 // The column that holds a tick of a visit that's this many ticks long.
 fn column_of(tick: Int, ticks: Size) -> Int { tick * plot_columns / ticks }
 
+// Where ticks share a cell, a complaint covers contentment, and a yelp covers both.
+fn urgency_of(reaction: Reaction) -> Urgency {
+  if reaction.is_yelp { :alert } else if reaction is :content { :calm } else { :warning }
+}
+
 fn draw_temperatures(
   edit frame: Frame,
   visit: Visit,
@@ -281,7 +286,7 @@ fn draw_temperatures(
     scale.point(
       sample.felt?.temperature,
       paint.reaction_style(sample.reaction),
-      sample.reaction.is_yelp,
+      urgency_of(sample.reaction),
     )
   })
 

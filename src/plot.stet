@@ -12,16 +12,25 @@ const blank_braille = 0x2800
 // The bit for each dot of a character, by its row from the top and then its column.
 const dot_bits: [[u8; 2]; 4] = [[0x01, 0x08], [0x02, 0x10], [0x04, 0x20], [0x40, 0x80]]
 
-// `height` is in dots above the bottom of the plot, and may be beyond either edge. An alert's style
-// covers that of other points.
-pub data Point { height: Int, style: Style, is_alert: Bool = false }
+// A point's style covers that of less urgent points.
+pub type Urgency = calm | warning | alert
 
-// A cell has one style, which is the last of its highest layer. The line that leads to one alert
-// can cross another, and mustn't hide it.
-type Layer = ordinary | way_to_alert | alert
+// `height` is in dots above the bottom of the plot, and may be beyond either edge.
+pub data Point { height: Int, style: Style, urgency: Urgency = :calm }
+
+// A cell has one style, which is the last of its highest layer. The line that leads to one point
+// can cross another that's just as urgent, and mustn't hide it.
+type Layer = calm | way_to_warning | warning | way_to_alert | alert
+
+// The layers of the line that leads to a point, and of the point itself.
+table layers(urgency: Urgency) -> (Layer, Layer) {
+  :calm    => (:calm, :calm)
+  :warning => (:way_to_warning, :warning)
+  :alert   => (:way_to_alert, :alert)
+}
 
 // An arrow points to an alert that's beyond the edge. It shows only if the cell has no dots.
-data Cell { dots: u8 = 0, arrow: Char? = none, style: Style = Style {}, layer: Layer = :ordinary }
+data Cell { dots: u8 = 0, arrow: Char? = none, style: Style = Style {}, layer: Layer = :calm }
 
 pub type Plot { lines: List<List<Cell>> }
 
@@ -35,16 +44,11 @@ pub fn Plot.new(columns: Size, rows: Size, points: [Point?]) -> Plot {
   width = columns * dots_per_column
   var previous: Int? = none
   for at, point in points {
-    if point is some(Point { height, style, is_alert }) {
+    if point is some(Point { height, style, urgency }) {
       from = previous else height
       left = at * width / points.size
       right = (at + 1) * width / points.size
-      (way, end): (Layer, Layer) = if is_alert {
-        (:way_to_alert, :alert)
-      } else {
-        (:ordinary, :ordinary)
-      }
-
+      (way, end) = layers(urgency)
       for y in min(from, height)..=max(from, height) { plot.set(left, y, style, way) }
       for x in left..max(right, left + 1) { plot.set(x, height, style, end) }
     }

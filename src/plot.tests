@@ -42,7 +42,7 @@ test "no line leads over a gap to the edge, or back from it" {
 
 const alarm = Style { bold: true }
 
-fn alert(height: Int) -> Point? { Point { height, style: alarm, is_alert: true } }
+fn alert(height: Int) -> Point? { Point { height, style: alarm, urgency: :alert } }
 fn calm(height: Int) -> Point? { Point { height, style: Style {} } }
 
 test "an alert beyond the edge has an arrow, wherever its line doesn't show" {
