@@ -402,6 +402,20 @@ test "a complaint that lasts two ticks has its color all the way up" {
     == List.filled_by(48, column => if column == 8 { 0 } else { 6 })
 }
 
+test "a valve's bar rises in the same column as the sent line" {
+  var game = Game.new(95)
+  game.report_after(1190, "1wwwwwwww", "Fern")
+  expect game.sent_rows(45) == [35, 37, 39, 41] and game.sent_rows(44).all(row => row <= 35)
+  expect helpers.chart_bars(game.frame(), "hot") == List.filled(45, 4) + [12, 12, 12]
+}
+
+test "a slip in a column's last tick shows in that column's bar alone" {
+  (tick, shut) = each((996, 7), (1006, 8))
+  var game = Game.after_slip(tick)
+  expect helpers.chart_bars(game.frame(), "cold")
+    == List.filled_by(48, column => if column == shut { 0 } else { 6 })
+}
+
 test "Z does nothing before the report, which comes up zoomed out" {
   var game = Game { app: App.new(35), session: ui.Session.new((80, 24)) }
   game.type_keys(each("", " ", "  ", " q"))
