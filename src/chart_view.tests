@@ -1,6 +1,6 @@
 import ./bather { Tolerance }
-import ./helpers { Look, chart_rows, chart_signs }
-import ./shower { Shower, Valves }
+import ./helpers { Look, chart_bars, chart_marks, chart_rows, chart_signs }
+import ./shower { Shower, Valve, Valves }
 import ./water { Water }
 
 // Sends half a portion a tick, at each of these temperatures in turn, down a pipe of 4 seconds. The
@@ -139,6 +139,37 @@ test "a quick turn and back shows, even just after another" {
   notches[103..108].copy_from([5, 6, 6, 6, 5])
   notches[112..119].copy_from([5, 6, 7, 7, 7, 6, 5])
   expect by_column(notches)[9..13] == [4, 6, 7, 4]
+}
+
+// In one tick, both valves are wide open, the water is 5° warmer, and someone comes to another
+// stall. That water is felt two seconds later. This doesn't say which column is right, but only
+// that the chart agrees with itself.
+test "every part of a chart puts a tick in the same column" {
+  (ticks, at) = (each(260, 407, 479, 480, 481, 560), each(1..240))
+  var stall = Shower.new(20)
+  stall.admit(Guest { name: "Mabel", ideal: 28_00, tolerance: 1_50, stay: ticks })
+  for tick in 0..ticks {
+    for valve in Valve.all {
+      stall.turn(valve, if tick == at { 12 } else { -12 })
+    }
+
+    temperature = if tick == at { 33_00 } else { 28_00 }
+    stall.run(Water { drops: 1000, temperature }, Water { drops: 0, temperature }, tick + 1)
+  }
+
+  record = Record { shower: 0, visit: stall.visit else panic("nobody is here"), ended_at: ticks }
+  during = [Change { tick: at + 1, shower: 1, event: :arrival("Otto") }]
+  var sending = Frame.new(size), landing = Frame.new(size)
+  draw(edit sending, record, during, at, false, :ansi256)
+  draw(edit landing, record, during, at + 20, false, :ansi256)
+
+  column = chart_marks(sending).cursor
+  top = chart_rows(sending)[10].lines
+  expect top.find(sent_style.color) == column
+  expect top.find(paint.reaction_style(:scalded).color) == chart_marks(landing).cursor
+  expect chart_marks(landing).sending == column
+  expect chart_signs(sending) == [(column, '+')]
+  for name in ["hot", "cold"] { expect chart_bars(sending, name).find(12) == column }
 }
 
 test "a dim row is stippled just where its gray wouldn't show" {

@@ -223,9 +223,10 @@ fn expect_no_green_complaint(frame: Frame, samples: [Sample], is_zoomed: Bool) {
 
 // Each bar is where the valve really stood in its column's time, and it moved no further then.
 fn expect_true_bars(bars: [Int], notches: [Int]) {
+  columns = List.filled_by(notches.size, tick => tick * 48 / notches.size)
   for column, bar in bars {
-    start = column * notches.size / 48
-    stood = notches[start..(column + 1) * notches.size / 48]
+    start = columns.count(each => each < column)
+    stood = notches[start..columns.count(each => each <= column)]
     before = notches[..start].last() else stood[0]
     expect stood.has(bar) and stood.all(notch => (notch - before).abs() <= (bar - before).abs())
   }
