@@ -20,6 +20,7 @@
 14. Zooming never moves the cursor or a mark, and never changes the readout, the strip or the valves' bars.
 15. Pressing Z twice leaves the report exactly as it was.
 16. The felt line is never green in a cell that stands for a tick of complaint.
+17. Every part of a chart puts a given tick in the same column.
 
 ## Other rules
 - A shift has twelve guests, and ends when the last one leaves. Its number decides who comes, when and where. Shift 9999 is followed by shift 1.
@@ -41,7 +42,7 @@
 - Esc works as Space does, and Enter starts or carries on too. So does N at "Leave the shift?".
 - Valves can't be turned during a pause. A terminal that's too small pauses the shift, and then only Q and Y work.
 - A chart's row that only touches an end of the bather's range is plain. On a coarse scale, even the ideal's row can be dim.
-- A chart's column covers about a second, and shows the valve's furthest move in that time, from where it stood as the second began. If it went both ways, the smaller move doesn't show.
+- A chart's column covers about a second. Its bar shows the valve's furthest move in those ticks, from where it stood at the tick before them, or at the visit's first. If it went both ways, the smaller move doesn't show.
 - A chart's felt line is in the color of the bather's reaction. Where both lines share a cell, only the felt one shows.
 - A cell that stands for a tick of yelping has that yelp's color, even in the first eight seconds, so a brief shock can look up to a column longer at each end. Any other cell that stands for a tick of complaint has the color of chilly, too warm or a trickle. A dry tick has no dots, so no cell stands for it.
 - The rise or fall that leads to a tick is part of that tick. Among a cell's yelps, or else among its milder complaints, one that was felt in that cell comes before one whose line only passes through, and then the latest wins.

@@ -259,6 +259,13 @@ pub fn draw_legend(
 // The column that holds a tick of a visit that's this many ticks long.
 fn column_of(tick: Int, ticks: Size) -> Int { tick * plot_columns / ticks }
 
+// How many of those ticks are to the left of a column.
+fn ticks_before(column: Size, ticks: Size) -> Int {
+  claim every tick in 0..ticks { (tick < result) == (column_of(tick, ticks) < column) }
+
+  (column * ticks).ceil_div(plot_columns)
+}
+
 // Where ticks share a cell, a complaint covers contentment, and a yelp covers both.
 fn urgency_of(reaction: Reaction) -> Urgency {
   if reaction.is_yelp { :alert } else if reaction is :content { :calm } else { :warning }
@@ -362,13 +369,13 @@ fn draw_valve(edit frame: Frame, top: Int, name: Str, notches: [Notch], style: S
 }
 
 // A column covers about a second. It shows the position that's furthest from where the valve stood
-// as that second began, so that a quick turn and back isn't lost.
+// as that second began, so that a quick turn and back isn't lost. In a visit of fewer ticks than
+// columns, one that has no tick has no move.
 fn by_column(notches: [Notch]) -> List<Notch> {
   List.filled_by(plot_columns, column => {
-    start = column * notches.size / plot_columns
-    end = max((column + 1) * notches.size / plot_columns, start + 1)
+    (start, end) = (ticks_before(column, notches.size), ticks_before(column + 1, notches.size))
     before = notches[max(start - 1, 0)]
-    notches[start..end].max_by(notch => (notch - before).abs()) else panic("it has a tick")
+    notches[start..end].max_by(notch => (notch - before).abs()) else before
   })
 }
 
