@@ -456,6 +456,38 @@ test "the report stays through late keys and passing time" {
   expect game.screen() == report
 }
 
+// Runs to the end of the shift, and leaves its last tick to the clock.
+fn Game.finish_on_clock(edit self) {
+  var ended = copy @app
+  while ended.screen is :working { ended.tick() }
+  while @app.shift.now + 1 < ended.shift.now { @app.tick() }
+  @wait(1)
+}
+
+test "a slip just as the shift ends doesn't throw the report away" {
+  var game = Game.new(95)
+  game.finish_on_clock()
+  expect game.app.shift.now == 1862
+
+  game.wait(5)
+  game.type_keys("RNq{down}")
+  expect not game.session.has_quit() and game.screen().contains("Hilda wanted")
+
+  game.wait(20)
+  expect not game.session.has_quit() and game.screen().contains("Hilda wanted")
+
+  (key, next) = each(("R", some(95)), ("N", some(96)), ("Q", none))
+  game.type_keys(key)
+  expect game.session.has_quit() == (next is none)
+  number = next else return
+  expect game.app.screen is :working and game.app.number == number and game.app.shift.now == 0
+
+  game.finish_on_clock()
+  game.wait(9)
+  game.type_keys("rnQ")
+  expect not game.session.has_quit() and game.screen().contains("Shift {number} is over")
+}
+
 test "R repeats the shift, and N goes on to the next" {
   (number, key, next) = each((7, "r", 7), (7, "n", 8), (9999, "n", 1))
   var game = Game.new(number)
