@@ -21,6 +21,7 @@
 15. Pressing Z twice leaves the report exactly as it was.
 16. The felt line is never green in a cell that stands for a tick of complaint.
 17. Every part of a chart puts a given tick in the same column.
+18. No slip throws a report away unread. For its first second, it ignores R, N and Q.
 
 ## Other rules
 - A shift has twelve guests, and ends when the last one leaves. Its number decides who comes, when and where. Shift 9999 is followed by shift 1.
@@ -41,6 +42,7 @@
 - A bather tips ten cents for each second of comfort, or nothing if they storm out. The rank goes by the share of the possible tips, and rises at 20%, 45%, 65% and 80%.
 - Esc works as Space does, and Enter starts or carries on too. So does N at "Leave the shift?".
 - Valves can't be turned during a pause. A terminal that's too small pauses the shift, and then only Q and Y work.
+- A key that a report ignores in its first second isn't saved for later, and nothing on the screen shows the wait. That second goes by the clock, even while the terminal is too small, and no key or resize lengthens it. The other keys and Ctrl-C work at once.
 - A chart's row that only touches an end of the bather's range is plain. On a coarse scale, even the ideal's row can be dim.
 - A chart's column covers about a second. Its bar shows the valve's furthest move in those ticks, from where it stood at the tick before them, or at the visit's first. If it went both ways, the smaller move doesn't show.
 - A chart's felt line is in the color of the bather's reaction. Where both lines share a cell, only the felt one shows.

@@ -19,6 +19,8 @@ pub type App {
   pub readonly screen: Screen,
   pub readonly selected: ShowerIndex = 0,
   pub readonly has_quit: Bool = false,
+  // The report has only just come up, and no key can leave it yet.
+  pub readonly is_report_held: Bool = false,
 }
 
 pub fn App.new(number: ShiftNumber, screen: Screen = :title) -> App {
@@ -28,13 +30,22 @@ pub fn App.new(number: ShiftNumber, screen: Screen = :title) -> App {
 pub fn App.tick(edit self) {
   require @screen is :working
 
-  // The report comes up just when the shift is over, and is zoomed out.
+  // The report comes up just when the shift is over, and is zoomed out and held.
   claim @shift == (old @shift).ticked()
-  claim if @shift.is_over() { @screen is :report(0, _, false) } else { @screen is :working }
+  claim if @shift.is_over() {
+    @screen is :report(0, _, false) and @is_report_held
+  } else {
+    @screen is :working
+  }
 
   @shift.tick()
-  if @shift.is_over() { @open_chart(0, is_zoomed: false) }
+  if @shift.is_over() {
+    @open_chart(0, is_zoomed: false)
+    @is_report_held = true
+  }
 }
+
+pub fn App.release_report(edit self) { @is_report_held = false }
 
 pub fn App.pause(edit self) {
   require @screen is :working
@@ -56,6 +67,22 @@ pub fn App.press(edit self, key: Key) {
   // The report's records stay as they are, until N or R starts another shift.
   claim if old @screen is :report(_, _, _) and key is not :char('n' | 'N' | 'r' | 'R') {
     @shift == old @shift and @screen is :report(_, _, _)
+  }
+
+  // No key loses a report that's held, or ends the hold. R, N and Q then change nothing at all.
+  claim if old @screen is :report(_, _, _) and old @is_report_held {
+    @screen is :report(_, _, _)
+      and @shift == old @shift
+      and @has_quit == old @has_quit
+      and @is_report_held
+      and if key is :char('n' | 'N' | 'r' | 'R' | 'q' | 'Q') { self == old self }
+  }
+
+  // Once it's released, no key holds it again, and those three leave it.
+  claim if old @screen is :report(_, _, _) and not old @is_report_held {
+    not @is_report_held
+      and (if key is :char('n' | 'N' | 'r' | 'R') { @screen is :working and @shift.now == 0 })
+      and if key is :char('q' | 'Q') { @has_quit }
   }
 
   // Z switches the report's zoom, and changes nothing else there or on any other screen.
@@ -147,6 +174,8 @@ fn App.press_in_report(edit self, key: Key, chosen: Size, cursor: Size, is_zoome
     :char('.') =>
       @screen = :report(chosen, complaints.first_from(visit, cursor + 1) else cursor, is_zoomed)
     :char('z') => @screen = :report(chosen, cursor, not is_zoomed)
+    // R is next to E and Q is next to W, so these wait until the player has seen the report.
+    :char('n' | 'r' | 'q') if @is_report_held => {}
     :char('n') => self = App.new(@number % max_shift_number + 1, :working)
     :char('r') => self = App.new(@number, :working)
     :char('q') => @has_quit = true

@@ -57,6 +57,17 @@ test "a whole shift runs on the clock, and ends in the report" {
   expect main() == 0 and Stdout.out.contains("Menace")
 }
 
+// Shift 95 ends 186.2 seconds after it starts.
+test "Q is ignored in a report's first second, but Ctrl-C isn't" {
+  (keys, later, code) = each(("q", "\x03", 130), ("\x03", "q", 130), ("rnq", "q", 0))
+  run_as_written()
+  Env.arguments = ["--shift", "95"]
+  Stdin.after(1s, " ")
+  Stdin.after(187.7s, keys)
+  Stdin.after(188.3s, later)
+  expect main() == code and Stdout.out.contains("is over")
+}
+
 test "the charts are drawn for the colors that the terminal has" {
   (term, is_stippled) = each(("xterm-256color", false), ("xterm", true))
   run_as_written()

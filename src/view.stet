@@ -9,6 +9,9 @@ import ./report_view
 import ./title_view
 import ./water { ticks_per_second }
 
+// A shift can end without warning, so a slip mustn't leave its report for this long.
+const report_hold = 1s
+
 // This runs again after every key or timer, so it changes the app only inside a handler.
 pub fn show(edit app: App, palette: ColorSupport) {
   ui.with_size((columns, rows) => {
@@ -24,6 +27,9 @@ pub fn show(edit app: App, palette: ColorSupport) {
 
     if has_room { show_game(edit app, palette) } else { ask_for_room(edit app) }
   })
+
+  // This timer runs at any size, since one that missed a frame would start again.
+  if app.is_report_held and ui.after("hold", report_hold) { app.release_report() }
 }
 
 fn show_game(edit app: App, palette: ColorSupport) {

@@ -433,6 +433,7 @@ test "the next report comes up zoomed out" {
   game.type_keys("z")
   expect game.is_zoomed()
 
+  game.wait(10)
   game.type_keys(each("r", "n"))
   game.finish()
   expect game.screen().contains("is over") and not game.is_zoomed()
@@ -546,7 +547,8 @@ test "in a report's first second, the screen and the other keys are as they are 
 test "R repeats the shift, and N goes on to the next" {
   (number, key, next) = each((7, "r", 7), (7, "n", 8), (9999, "n", 1))
   var game = Game.new(number)
-  game.finish()
+  game.finish_on_clock()
+  game.wait(10)
   game.type_keys(key)
   expect game.app.screen is :working and game.app.number == next
   expect game.app.shift.now == 0 and game.app.shift.bookings == roster.bookings(next)
@@ -609,7 +611,7 @@ test "Q asks first in a terminal that's too small, too" {
   expect game.session.has_quit()
 }
 
-// The app on each of its screens.
+// The app on each of its screens, with the report both in its first second and after it.
 fn every_screen() -> List<App> {
   var game = Game.new(), apps: List<App> = [App.new(1)]
   for keys in ["", " ", "q"] {
@@ -618,7 +620,9 @@ fn every_screen() -> List<App> {
   }
 
   game.type_keys(" ")
-  game.finish()
+  game.finish_on_clock()
+  apps.push(game.app)
+  game.wait(10)
   apps.push(game.app)
   apps
 }
@@ -633,7 +637,8 @@ test "at any size, only Y to the question leaves a shift, and nothing happens ou
 
       key = byte.lower_ascii()
       expect game.session.has_quit() == match before.screen {
-        :title | :report(_, _, _) => key == 'q'
+        :title => key == 'q'
+        :report(_, _, _) => key == 'q' and not before.is_report_held
         :working | :paused => false
         :asking_to_quit => key == 'y'
       }
