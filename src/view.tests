@@ -794,6 +794,42 @@ test "hot water shows at the valves' end of the pipe, while the spray is still c
   expect not spray.is_empty() and spray.all(drop => drop.style.color == red)
 }
 
+// Plays up to this tick, and returns how far a stall's ◆ is from the shower head, if it shows.
+fn Game.diamond_after(edit self, tick: Size, at: roster.ShowerIndex) -> Int? {
+  while @app.shift.now < tick { @app.tick() }
+  stall = helpers.stalls(@frame())[at]
+  if not stall.text().contains("◆") { return none }
+  stall.pipe().find_where(cell => cell.text == "◆") else stall.pipe().size
+}
+
+fn Game.bather(self, at: roster.ShowerIndex) -> Bather {
+  @app.shift.showers[at].visit?.bather else panic("nobody is here")
+}
+
+test "the ◆ of a turn before the first guest is gone as the turn's water lands" {
+  var game = Game.new(95)
+  game.type_keys("1dddddd")
+  expect game.diamond_after(119, 0) == 1
+  for tick in 120..=123 {
+    expect game.diamond_after(tick, 0) == 0 and game.bather(0).reaction() is not :scalded
+  }
+
+  expect game.diamond_after(124, 0) is none and game.bather(0).reaction() is :scalded
+}
+
+test "a blend of old water and new lands just ahead of the ◆" {
+  var game = Game.new(95)
+  expect game.diamond_after(1000, 1) is none
+  game.type_keys("2dddddd")
+  expect game.diamond_after(1127, 1) == 1
+  for tick in 1128..=1131 {
+    expect game.diamond_after(tick, 1) == 0 and game.bather(1).reaction() is :scalded
+    expect game.bather(1).felt?.temperature == 42_65
+  }
+
+  expect game.diamond_after(1132, 1) is none
+}
+
 test "the stalls are true to the water, whatever is done at the valves" (
   number: roster.ShiftNumber,
   moves: List<Move>,
