@@ -81,9 +81,14 @@ pub fn Shower.turn(edit self, valve: Valve, notches: i8) {
   claim @pipe == old @pipe and @visit == old @visit
   claim @valves.has_turned(old @valves, valve, notches)
 
-  // The last turn's mark starts behind all the old water, including what's in the cup.
-  claim @portions_until_turn
-    == if @valves == old @valves { old @portions_until_turn } else { @pipe.portions.size + 2 }
+  // The turn's mark goes with the first portion that's all new. So the drops ahead of that portion
+  // are all the old water, including any in the cup, and less than a portion of the new.
+  spec old_drops = (old @pipe).portions.size * drops_per_portion + (old @pipe).cup.drops
+  claim if @valves == old @valves {
+    @portions_until_turn == old @portions_until_turn
+  } else {
+    old_drops <= (@portions_until_turn - 1) * drops_per_portion < old_drops + drops_per_portion
+  }
 
   edit notch = match valve {
     :hot => @valves.hot
