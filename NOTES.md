@@ -22,12 +22,14 @@
 16. The felt line is never green in a cell that stands for a tick of complaint.
 17. Every part of a chart puts a given tick in the same column.
 18. No slip throws a report away unread. For its first second, it ignores R, N and Q.
+19. While a ◆ shows, no portion that was wholly mixed after its turn has landed, and once it's gone, one has.
 
 ## Other rules
 - A shift has twelve guests, and ends when the last one leaves. Its number decides who comes, when and where. Shift 9999 is followed by shift 1.
 - A guest is announced at their own stall, with their name, whether they like it cool, warm or hot, and the seconds to go. If the stall is in use, that's marked "Next", and hides nothing of the bather at 80 by 24.
 - The first guest always takes shower 1, which has the shortest pipe.
 - A valve has 12 notches, and stays where it was left. An empty stall draws no water, but its valves can be set for the next guest.
+- A stall has one ◆, for its last turn, and it waits at the mixer until its portion has entered the pipe. Pushing a valve against its stop isn't a turn.
 - Pipes start the shift full of water at 28°. Water doesn't cool in a pipe, so a new bather first gets what was mixed for the last one.
 - The cold main is at 14°. The boiler cools from 64° to 52° as it drains, and once it's empty there's only cold water.
 - Wide valves needn't always lose, and in a few shifts they do as well as moderate ones.

@@ -33,7 +33,7 @@ test "a turn shows on the valves at once, and travels with the water" {
     " ║■■■■■■······║",
     " ╚═H10═╦══C6══╝",
     "       ┗━━┐",
-    "     ┏━─◆━┛",
+    "     ┏━◆━━┛",
     "     ┗─━━━┐",
     "       ┌━━┛",
     "     ▄▟█▙▄ 4.0s",

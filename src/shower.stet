@@ -65,7 +65,7 @@ pub type Shower {
   pub readonly visit: Visit? = none,
   // The drops that entered the pipe in the last tick.
   flow: Size = 0,
-  // How many more portions have to enter the pipe before the last turn has been felt.
+  // How many more portions have to land, up to the first that was all mixed after the last turn.
   pub readonly portions_until_turn: Size = 0,
 }
 
@@ -99,8 +99,9 @@ pub fn Shower.turn(edit self, valve: Valve, notches: i8) {
   if turned == notch { return }
   notch = turned
 
-  // The next portion is partly the old mixture, which is in the cup. The one after is all new.
-  @portions_until_turn = @pipe.portions.size + 2
+  // Any old mixture in the cup makes the next portion a blend, and only the one after is all new.
+  blends = if @pipe.cup.drops > 0 { 1 } else { 0 }
+  @portions_until_turn = @pipe.portions.size + blends + 1
 }
 
 // The valves as the mains see them. An empty stall's tap is off, so it draws nothing.
