@@ -75,20 +75,24 @@ pub fn Shower.new(pipe_length: Size) -> Shower {
   Shower { valves: first_valves, pipe: Pipe.new(pipe_length, standing_temperature) }
 }
 
+// If a valve has moved since `before`, the mark is with the first portion that's all new. So the
+// drops ahead of it are all the old water, including any in the cup, and less than a portion more.
+pub spec fn Shower.has_marked_turn(self, before: Shower) -> Bool {
+  old_drops = before.pipe.portions.size * drops_per_portion + before.pipe.cup.drops
+  drops_ahead = (@portions_until_turn - 1) * drops_per_portion
+  if @valves == before.valves {
+    @portions_until_turn == before.portions_until_turn
+  } else {
+    old_drops <= drops_ahead < old_drops + drops_per_portion
+  }
+}
+
 // Turns a valve by some notches, or as far as its stop.
 pub fn Shower.turn(edit self, valve: Valve, notches: i8) {
   // A turn does nothing to the water that's already on its way, or to the bather.
   claim @pipe == old @pipe and @visit == old @visit
   claim @valves.has_turned(old @valves, valve, notches)
-
-  // The turn's mark goes with the first portion that's all new. So the drops ahead of that portion
-  // are all the old water, including any in the cup, and less than a portion of the new.
-  spec old_drops = (old @pipe).portions.size * drops_per_portion + (old @pipe).cup.drops
-  claim if @valves == old @valves {
-    @portions_until_turn == old @portions_until_turn
-  } else {
-    old_drops <= (@portions_until_turn - 1) * drops_per_portion < old_drops + drops_per_portion
-  }
+  claim @has_marked_turn(old self)
 
   edit notch = match valve {
     :hot => @valves.hot
