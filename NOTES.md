@@ -1,8 +1,5 @@
 # Notes
 
-## Open question
-- Should a zoomed chart show the yelps that are off it? Water that's 5.5° from the ideal is always a yelp, and the zoom would hide it, against rule 11. So the line stops at the edge as asked, and an arrow stands for the yelp. If you'd rather have nothing there, rule 11 has to be limited to charts that are zoomed out.
-
 ## Rules that must always hold
 1. Water leaves each pipe in the order it entered, in whole measured portions. No portion is lost, made up or changed on the way.
 2. The available flow is shared according to all the open valves. The showers never get more than there is, a shut valve gets nothing, and opening one valve never gives another more.
@@ -14,7 +11,7 @@
 8. On a chart, no green row holds a temperature that the bather would complain of, and no plain row holds one that's strictly inside their range.
 9. No temperature is shown as a number during a shift, since a thermometer would make the delay harmless. There's only the color of the water, and what the bathers say.
 10. Once a bather's flow has been steady for two seconds, they change their mind about a trickle once at most, for as long as it stays steady. Such a change is to a trickle only below three portions a second, and from one only above three.
-11. Every yelp shows on the bather's chart, in its own color, where and when it happened. In 16 colors it shares its hue with the milder complaint, and the readout names it.
+11. Every yelp shows on the bather's chart, zoomed in or out, in its own color, where and when it happened. In 16 colors it shares its hue with the milder complaint, and the readout names it.
 12. A complaint is never blamed on anything that happened after its water left the valves, or on a turn at an empty stall.
 13. Every time, temperature, valve and change in the report is what really happened.
 14. Zooming never moves the cursor or a mark, and never changes the readout, the strip or the valves' bars.
@@ -40,6 +37,7 @@
 - A bather arrives with no complaint of the flow. Once they've been there for two seconds, they go by the portions of the last two seconds, at each tick. Five or fewer is a trickle, seven or more isn't, and at six they keep their opinion. They keep count while they're testing the water, yelping or dry.
 - After a second and a half with no portion, a bather is dry. Being dry or yelping comes before a trickle, and a trickle before a mild complaint of the temperature.
 - For their first eight seconds a bather only tests the water. They comment on it, but lose no patience, earn no tip and add no yelp to the count.
+- After that, a yelp is counted each time that they start to freeze or to be scalded, however long it lasts, and so is one that's going on as the eight seconds end. Going straight from one to the other is a new yelp. So is a yelp after a dry spell, even at the same water, since they yelp again.
 - A bather storms out after 36 seconds of grumbling, or 18 of yelping or being dry. Comfort wins their patience back.
 - A bather tips ten cents for each second of comfort, or nothing if they storm out. The rank goes by the share of the possible tips, and rises at 20%, 45%, 65% and 80%.
 - Esc works as Space does, and Enter starts or carries on too. So does N at "Leave the shift?".

@@ -71,6 +71,13 @@ test "a long shock is one yelp, and each new shock is another" {
   expect bather.yelps == 3
 }
 
+test "a yelp after a dry spell counts again" {
+  (gap, yelps) = each((ticks_to_dry, 1), (ticks_to_dry + 1, 3))
+  var bather = stepped_in()
+  bather.soak(20_00, 3 * gap, gap)
+  expect bather.yelps == yelps
+}
+
 test "a perfect shower earns the best tip" {
   var bather = newcomer()
   while not bather.is_done() { bather.soak(38_00, 1) }
