@@ -18,7 +18,7 @@
 15. Pressing Z twice leaves the report exactly as it was.
 16. The felt line is never green in a cell that stands for a tick of complaint.
 17. Every part of a chart puts a given tick in the same column.
-18. No slip throws a report away unread. For its first second, it ignores R, N and Q.
+18. A slip as the shift ends doesn't throw the report away. For its first second, it ignores R, N and Q.
 19. While a ◆ shows, no portion that was wholly mixed after its turn has landed, and once it's gone, one has.
 
 ## Other rules
