@@ -1,6 +1,6 @@
 import ./bather { Tolerance }
-import ./helpers { Look, chart_bars, chart_marks, chart_rows, chart_signs }
 import ./shower { Shower, Valve, Valves }
+import ./testing/read_back { Look, chart_bars, chart_marks, chart_rows, chart_signs }
 import ./water { Water }
 
 // Sends half a portion a tick, at each of these temperatures in turn, down a pipe of 4 seconds. The

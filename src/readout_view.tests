@@ -1,9 +1,9 @@
 import random
-import ./helpers
 import ./report_view
 import ./roster { ShiftNumber }
 import ./shower { Valve }
-import ./witness { Turn, Witness }
+import ./testing/read_back
+import ./testing/witness { Turn, Witness }
 
 const reaction_words = ["dry", "a trickle", "freezing", "chilly", "content", "too warm", "scalded"]
 
@@ -30,9 +30,9 @@ fn expect_true_report(number: ShiftNumber, turns: [Turn]) -> List<Text> {
     for cursor in [0, 100 + 13 * chosen, stay.last - stay.first] {
       var screen = Frame.new((80, 24))
       report_view.draw(edit screen, number, seen.shift, chosen, cursor, false, :ansi256)
-      marks = helpers.chart_marks(screen)
+      marks = read_back.chart_marks(screen)
       expect (some(marks.cursor), marks.sending) == seen.marks(stay, stay.first + cursor)
-      expect helpers.chart_signs(screen) == seen.signs(stay)
+      expect read_back.chart_signs(screen) == seen.signs(stay)
     }
   }
 

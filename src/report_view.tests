@@ -1,9 +1,9 @@
 import random
 import extra/tui { Color }
 import ./bather { Guest, Reaction }
-import ./helpers { ChartRow, Look, chart_bars, chart_rows, chart_signs }
 import ./roster { Booking, ShowerIndex }
 import ./shower { Sample, Shower, Valve, Visit }
+import ./testing/read_back { ChartRow, Look, chart_bars, chart_rows, chart_signs }
 import ./water { Temperature, Water }
 
 // The report on a shift in which no valve was touched, with this bather chosen.
@@ -302,7 +302,7 @@ fn right_of_legend(runs: [tui.Run]) -> List<tui.Run> {
 // The zoom leaves the marks alone, and all of the screen but the eleven rows, its own sign and
 // the legend for any arrows.
 fn expect_same_outside_rows(frame: Frame, zoomed: Frame, has_arrows: Bool) {
-  expect helpers.chart_marks(zoomed) == helpers.chart_marks(frame)
+  expect read_back.chart_marks(zoomed) == read_back.chart_marks(frame)
   var expected = left_side(frame)
   if has_arrows { expected[18] = "▄▆ valves ▲▼ beyond" }
   expect left_side(zoomed) == expected

@@ -1,53 +1,10 @@
-// A Session runs the view with no terminal.
 import random
 import ./bather { Bather, Reaction }
-import ./helpers
-import ./mains { Notch }
 import ./roster
 import ./shift { Shift }
 import ./shower { Valves }
-
-type Game { app: App, session: ui.Session }
-
-fn Game.new(number: roster.ShiftNumber = 1) -> Game {
-  var game = Game { app: App.new(number), session: ui.Session.new((80, 24)) }
-  game.type_keys(" ")
-  game
-}
-
-fn Game.frame(edit self) -> Frame {
-  @session.render((edit provider) => with ui.View = edit provider { show(edit @app, :ansi256) })
-}
-
-fn Game.screen(edit self) -> Text { @frame().text() }
-
-fn Game.type_keys(edit self, keys: Str) {
-  @session.send_keys(keys)
-  _ = @screen()
-}
-
-// The real loop also draws as soon as the size changes.
-fn Game.resize(edit self, size: (Int, Int)) {
-  @session.resize(size)
-  _ = @screen()
-}
-
-fn Game.wait(edit self, ticks: Size) {
-  for _ in 0..ticks {
-    @session.advance(100ms)
-    _ = @screen()
-  }
-}
-
-// Runs to the end of the shift without drawing it.
-fn Game.finish(edit self) {
-  while @app.screen is :working { @app.tick() }
-}
-
-const up = "\x1b[A"
-const down = "\x1b[B"
-const left = "\x1b[D"
-const right = "\x1b[C"
+import ./testing/driver { Game, Move, Push, down, left, right, up }
+import ./testing/read_back
 
 test "the keys turn the chosen shower's valves, even with Caps Lock on" {
   var game = Game.new()
@@ -120,32 +77,6 @@ test "the shift ends with a chart for every bather" {
   expect game.screen() == screens[11]
 }
 
-// The report on an untouched shift, with this bather's chart just opened.
-fn Game.reporting(number: roster.ShiftNumber, name: Str) -> Game {
-  var game = Game.new(number)
-  game.finish()
-  game.choose(name)
-  game
-}
-
-fn Game.choose(edit self, name: Str) {
-  for _ in 0..12 {
-    @type_keys(down)
-    if @screen().contains("{name} wanted") { return }
-  }
-
-  panic("{name} didn't come")
-}
-
-// Where the cursor is after each of these keys.
-fn Game.cursors(edit self, keys: [Str]) -> List<Int> {
-  keys.map(key => {
-    @type_keys(key)
-    :report(_, cursor, _) = @app.screen else panic("the report isn't up")
-    Int(cursor)
-  })
-}
-
 test "the cursor goes by seconds and by complaints, and stops at the ends" {
   var game = Game.reporting(95, "Dmitri")
   expect game.cursors(["", ",", left, ".", ".", ".", "."]) == [0, 0, 0, 323, 330, 382, 382]
@@ -167,17 +98,11 @@ test "a chart always opens on its first complaint" {
 
 test "the cursor's column is marked, and so is its portion's, if that left during the visit" {
   var game = Game.reporting(95, "Dmitri")
-  expect helpers.chart_marks(game.frame()) == helpers.Marks { cursor: 0, sending: none }
+  expect read_back.chart_marks(game.frame()) == read_back.Marks { cursor: 0, sending: none }
 
   // Of 40.8 seconds, these are 32.3 and 23.6.
   game.type_keys(".")
-  expect helpers.chart_marks(game.frame()) == helpers.Marks { cursor: 38, sending: 27 }
-}
-
-// The readout, once these keys have been typed.
-fn Game.read_after(edit self, keys: Str) -> List<Text> {
-  @type_keys(keys)
-  helpers.readout(@frame())
+  expect read_back.chart_marks(game.frame()) == read_back.Marks { cursor: 38, sending: 27 }
 }
 
 test "the readout follows Dmitri's complaints, and gives the cause of each" {
@@ -210,14 +135,6 @@ test "standing water has no time or valves, and a dry bather has no portion" {
     == ["║ 8.0s chilly 32.62° chilly: the first of Noor's own water", "╎ sent 7.8s before at H4 C6"]
 }
 
-// Types these keys after that tick, and then plays to the end and chooses a bather.
-fn Game.report_after(edit self, tick: Size, keys: Str, name: Str) {
-  while @app.shift.now < tick { @app.tick() }
-  @type_keys(keys)
-  @finish()
-  @choose(name)
-}
-
 test "a turn at another stall is a cause, unless that stall is empty" {
   var game = Game.new(95)
   game.report_after(500, "4wwwwwwww5wwwwwwww", "Agnes")
@@ -229,13 +146,13 @@ test "a turn at another stall is a cause, unless that stall is empty" {
     "║ 46.1s freezing 28.4° freezing: 39.4s Noor came to shower 4",
     "╎ sent 6.5s before at H4 C6",
   ]
-  expect helpers.chart_signs(game.frame()).count(((_, sign)) => sign is '↕' | '*') == 1
+  expect read_back.chart_signs(game.frame()).count(((_, sign)) => sign is '↕' | '*') == 1
 }
 
 test "a turn at an empty stall isn't on the strip" {
   var game = Game.new(95)
   game.report_after(500, "4wwwwwwww", "Agnes")
-  expect helpers.chart_signs(game.frame()).all(((_, sign)) => sign is '+' | '-')
+  expect read_back.chart_signs(game.frame()).all(((_, sign)) => sign is '+' | '-')
 }
 
 test "a turn at their own stall is the first of the causes" {
@@ -270,13 +187,11 @@ test "a complaint that a trickle hides has its cause, and a bather with no water
     "║ 24.8s scalded 47.51° scalded: 15.3s shower 1, H2 C2 → H2 C1",
     "╎ sent 9.0s before at H2 C1",
   ]
-  expect helpers.chart_signs(game.frame()).is_empty()
+  expect read_back.chart_signs(game.frame()).is_empty()
 
   game.choose("Priya")
   expect game.read_after("") == ["║ 0.0s dry", ""] and game.read_after(".") == ["║ 0.0s dry", ""]
 }
-
-fn Game.is_zoomed(edit self) -> Bool { @screen().contains("zoomed ├") }
 
 test "Z changes only the sign on a chart whose rows were a degree already" {
   var game = Game.reporting(35, "Kwame")
@@ -286,34 +201,13 @@ test "Z changes only the sign on a chart whose rows were a degree already" {
 
   game.type_keys(each("z", "Z"))
   expect game.is_zoomed() and game.screen().replace("zoomed", "      ") == before.text()
-  expect helpers.chart_rows(game.frame()) == helpers.chart_rows(before)
+  expect read_back.chart_rows(game.frame()) == read_back.chart_rows(before)
   for frame in [before, game.frame()] {
-    lines = helpers.readout(frame)
+    lines = read_back.readout(frame)
     expect lines[0].starts_with("║ 7.0s chilly 31.91°")
       and lines[1].starts_with("╎ sent 7.0s before")
-    expect helpers.chart_marks(frame) == helpers.Marks { cursor: 7, sending: 0 }
+    expect read_back.chart_marks(frame) == read_back.Marks { cursor: 7, sending: 0 }
   }
-}
-
-// The labels of the chart's top row and its bottom one.
-fn Game.scale(edit self) -> (Int, Int) {
-  rows = helpers.chart_rows(@frame())
-  (rows[10].degrees, rows[0].degrees)
-}
-
-// The labels of the rows that have this look, from the bottom up.
-fn Game.rows_in(edit self, look: helpers.Look) -> List<Int> {
-  helpers.chart_rows(@frame()).filter(row => row.look == look).map(row => row.degrees)
-}
-
-fn Game.felt_rows(edit self) -> List<Int> {
-  helpers.chart_rows(@frame()).filter(row => row.has_felt_line).map(row => row.degrees)
-}
-
-// The labels of the rows in which the sent line shows in this column.
-fn Game.sent_rows(edit self, column: Size) -> List<Int> {
-  rows = helpers.chart_rows(@frame()).filter(row => row.lines[column] == tui.Color.numbered(243))
-  rows.map(row => row.degrees)
 }
 
 test "zoomed in, a line that runs up to the top edge stops there" {
@@ -356,15 +250,6 @@ test "the zoom finds a green row where there was none, and a line stops at the b
   expect game.sent_rows(46).is_empty() and game.sent_rows(47).is_empty()
 }
 
-// Zelda's chart, when her cold valve was shut after this tick, and opened again after the next.
-fn Game.after_slip(tick: Size) -> Game {
-  var game = Game.new(95)
-  while game.app.shift.now < tick { game.app.tick() }
-  game.type_keys("2dddddd")
-  game.report_after(tick + 1, "eeeeee", "Zelda")
-  game
-}
-
 test "zoomed in, a slip that lasts one tick runs up to the edge and back" {
   var game = Game.after_slip(1000)
   before = game.read_after("")
@@ -375,17 +260,11 @@ test "zoomed in, a slip that lasts one tick runs up to the edge and back" {
   ]
 
   expect game.read_after("z") == before and game.scale() == (39, 29)
-  rows = helpers.chart_rows(game.frame())
+  rows = read_back.chart_rows(game.frame())
   expect game.sent_rows(8).last_items(5) == [35, 36, 37, 38, 39]
   expect rows[10].lines.count(line => line is not none) == 1
-  expect game.felt_rows().last() == 38 and helpers.chart_marks(game.frame()).cursor == 13
+  expect game.felt_rows().last() == 38 and read_back.chart_marks(game.frame()).cursor == 13
   expect rows[9].lines.find_where(line => line is some(color) and color != :numbered(243)) == 13
-}
-
-// The labels of the rows in which the felt line has this reaction's color in this column.
-fn Game.reaction_rows(edit self, column: Size, reaction: Reaction) -> List<Int> {
-  color = paint.reaction_style(reaction).color
-  helpers.chart_rows(@frame()).filter(row => row.lines[column] == color).map(row => row.degrees)
 }
 
 test "a complaint that lasts two ticks has its color all the way up" {
@@ -398,7 +277,7 @@ test "a complaint that lasts two ticks has its color all the way up" {
     expect not game.reaction_rows(column, :content).is_empty()
   }
 
-  expect helpers.chart_bars(game.frame(), "cold")
+  expect read_back.chart_bars(game.frame(), "cold")
     == List.filled_by(48, column => if column == 8 { 0 } else { 6 })
 }
 
@@ -406,18 +285,18 @@ test "a valve's bar rises in the same column as the sent line" {
   var game = Game.new(95)
   game.report_after(1190, "1wwwwwwww", "Fern")
   expect game.sent_rows(45) == [35, 37, 39, 41] and game.sent_rows(44).all(row => row <= 35)
-  expect helpers.chart_bars(game.frame(), "hot") == List.filled(45, 4) + [12, 12, 12]
+  expect read_back.chart_bars(game.frame(), "hot") == List.filled(45, 4) + [12, 12, 12]
 }
 
 test "a slip in a column's last tick shows in that column's bar alone" {
   (tick, shut) = each((996, 7), (1006, 8))
   var game = Game.after_slip(tick)
-  expect helpers.chart_bars(game.frame(), "cold")
+  expect read_back.chart_bars(game.frame(), "cold")
     == List.filled_by(48, column => if column == shut { 0 } else { 6 })
 }
 
 test "Z does nothing before the report, which comes up zoomed out" {
-  var game = Game { app: App.new(35), session: ui.Session.new((80, 24)) }
+  var game = Game.at_title(35)
   game.type_keys(each("", " ", "  ", " q"))
   (frame, before) = (game.frame(), game.app)
   game.type_keys(each("z", "Z"))
@@ -457,14 +336,6 @@ test "the report stays through late keys and passing time" {
   expect game.screen() == report
 }
 
-// Runs to the end of the shift, and leaves its last tick to the clock.
-fn Game.finish_on_clock(edit self) {
-  var ended = copy @app
-  while ended.screen is :working { ended.tick() }
-  while @app.shift.now + 1 < ended.shift.now { @app.tick() }
-  @wait(1)
-}
-
 test "a slip just as the shift ends doesn't throw the report away" {
   var game = Game.new(95)
   game.finish_on_clock()
@@ -495,12 +366,12 @@ data Fumble { ms: u8, act: Act }
 type Act = press(u8) | arrow(Arrow) | resize(columns: u8, rows: u8)
 type Arrow = Int where 0 <= it < 4
 
-fn Game.act(edit self, act: Act) {
+fn perform(edit game: Game, act: Act) {
   keys = "rRnNqQwsedyzZ,.1 \r"
   match act {
-    :press(at) => @type_keys("{Char(keys[at % keys.size])}")
-    :arrow(at) => @type_keys([up, down, left, right][at])
-    :resize(columns, rows) => @resize((Int(columns), Int(rows)))
+    :press(at) => game.type_keys("{Char(keys[at % keys.size])}")
+    :arrow(at) => game.type_keys([up, down, left, right][at])
+    :resize(columns, rows) => game.resize((Int(columns), Int(rows)))
   }
 }
 
@@ -514,7 +385,7 @@ test "whatever is done, a report stays for its first second, and can be left jus
     if ms + fumble.ms >= 999 { break }
     ms += fumble.ms
     game.session.advance(Duration.from_ms(fumble.ms))
-    game.act(fumble.act)
+    perform(edit game, fumble.act)
     expect game.app.screen is :report(_, _, _) and game.app.shift == ended
     expect not game.session.has_quit()
   }
@@ -555,7 +426,7 @@ test "R repeats the shift, and N goes on to the next" {
 }
 
 test "the title says how to play, and the shift waits for Space" {
-  var game = Game { app: App.new(42), session: ui.Session.new((80, 24)) }
+  var game = Game.at_title(42)
   game.wait(10)
   expect game.screen().contains("Press Space to start shift 42") and game.app.shift.now == 0
 }
@@ -699,23 +570,6 @@ test "a shift can be drawn to its end with every valve at a stop" {
   if hot == "s" or cold == "d" { expect game.app.shift.tips() == 0 }
 }
 
-// Pushes one of the chosen shower's valves by some notches, and then lets some ticks go by.
-data Move { shower: roster.ShowerIndex, push: Push, notches: Notch, ticks: u8 }
-
-table Push  | key: Str {
-  more_hot  | "w"
-  less_hot  | "s"
-  more_cold | "e"
-  less_cold | "d"
-}
-
-fn Game.make(edit self, move: Move) {
-  @type_keys("{move.shower + 1}" + move.push.key.repeat(move.notches))
-  for _ in 0..move.ticks {
-    if @app.screen is :working { @app.tick() }
-  }
-}
-
 // Each remark has one of these in it, once its spaces are left out.
 table telling_words(reaction: Reaction) -> Str {
   :dry      => "water? Water? soapy"
@@ -739,9 +593,9 @@ table faces(reaction: Reaction) -> Str {
 }
 
 // The player sees the water as it really is, in every stall, and hears what each bather thinks.
-fn Game.expect_true_stalls(edit self) {
-  for at, stall in helpers.stalls(@frame()) {
-    shower = @app.shift.showers[at]
+fn expect_true_stalls(edit game: Game) {
+  for at, stall in read_back.stalls(game.frame()) {
+    shower = game.app.shift.showers[at]
     pipe = stall.pipe()
     expect pipe.size == shower.pipe.portions.size
     for along, portion in shower.pipe.portions {
@@ -763,7 +617,7 @@ fn Game.expect_true_stalls(edit self) {
   }
 }
 
-fn expect_true_bather(stall: helpers.Stall, person: Bather) {
+fn expect_true_bather(stall: read_back.Stall, person: Bather) {
   (text, reaction, ideal) = (stall.text(), person.reaction(), person.guest.ideal)
   liking = if ideal < 36_00 { "cool" } else if ideal < 41_00 { "warm" } else { "hot" }
   expect text.contains("likes it {liking}")
@@ -784,26 +638,14 @@ test "hot water shows at the valves' end of the pipe, while the spray is still c
   game.make(Move { shower: 0, push: :more_hot, notches: 12, ticks: 20 })
 
   (blue, red) = (tui.Color.numbered(27), tui.Color.numbered(196))
-  stall = helpers.stalls(game.frame())[0]
+  stall = read_back.stalls(game.frame())[0]
   expect stall.pipe().first_items(5).all(cell => cell.style.color == blue)
   expect stall.pipe().last_items(5).all(cell => cell.style.color == red)
   expect not stall.spray().is_empty() and stall.spray().all(drop => drop.style.color == blue)
 
   game.wait(20)
-  spray = helpers.stalls(game.frame())[0].spray()
+  spray = read_back.stalls(game.frame())[0].spray()
   expect not spray.is_empty() and spray.all(drop => drop.style.color == red)
-}
-
-// Plays up to this tick, and returns how far a stall's ◆ is from the shower head, if it shows.
-fn Game.diamond_after(edit self, tick: Size, at: roster.ShowerIndex) -> Int? {
-  while @app.shift.now < tick { @app.tick() }
-  stall = helpers.stalls(@frame())[at]
-  if not stall.text().contains("◆") { return none }
-  stall.pipe().find_where(cell => cell.text == "◆") else stall.pipe().size
-}
-
-fn Game.bather(self, at: roster.ShowerIndex) -> Bather {
-  @app.shift.showers[at].visit?.bather else panic("nobody is here")
 }
 
 test "the ◆ of a turn before the first guest is gone as the turn's water lands" {
@@ -838,11 +680,11 @@ test "the stalls are true to the water, whatever is done at the valves" (
   for move in moves {
     game.make(move)
     if game.app.screen is not :working { return }
-    game.expect_true_stalls()
+    expect_true_stalls(edit game)
   }
 
   game.type_keys(" ")
-  game.expect_true_stalls()
+  expect_true_stalls(edit game)
 }
 
 test "the stalls are true to the water through a shift with every remark and color in it" {
@@ -852,8 +694,8 @@ test "the stalls are true to the water through a shift with every remark and col
   game.type_keys("4sssddddd5ssssdddddd")
   var remarks = Set<Text>(), colors = Set<Text>()
   while game.app.screen is :working {
-    game.expect_true_stalls()
-    for stall in helpers.stalls(game.frame()) {
+    expect_true_stalls(edit game)
+    for stall in read_back.stalls(game.frame()) {
       if not stall.speech().is_empty() {
         remarks.add(stall.speech().map(cell => cell.text).join(""))
       }
@@ -911,17 +753,17 @@ fn stall_figures(shift: Shift, at: roster.ShowerIndex) -> List<Int> {
   shown
 }
 
-fn Game.expect_true_figures(edit self) {
-  frame = @frame()
-  shift = @app.shift
+fn expect_true_figures(edit game: Game) {
+  frame = game.frame()
+  shift = game.app.shift
   lines = frame.text().lines().map(line => "{line}")
   expect not frame.text().contains("°")
   expect figures(lines[0])
     == [shift.boiler.percent_full(), shift.bookings.size, shift.tips() / 100, shift.tips() % 100]
   expect lines[0].count("█") == (shift.boiler.percent_full() + 3) / 4
-  expect figures(lines[23]) == if @app.screen is :working { [1, 5] } else { List<Int>() }
+  expect figures(lines[23]) == if game.app.screen is :working { [1, 5] } else { List<Int>() }
 
-  for at, stall in helpers.stalls(frame) {
+  for at, stall in read_back.stalls(frame) {
     expect figures(stall.text()) == stall_figures(shift, at)
     gauges = stall.rows[2..4].map(cells => cells.count(cell => cell.text == "■"))
     expect gauges == [shift.showers[at].valves.hot, shift.showers[at].valves.cold]
@@ -934,9 +776,9 @@ test "every figure during a shift or a pause is accounted for" (
 ) {
   var game = Game.new(number), made = 0
   while game.app.screen is :working {
-    game.expect_true_figures()
+    expect_true_figures(edit game)
     game.type_keys(if made % 2 == 0 { " " } else { "q" })
-    game.expect_true_figures()
+    expect_true_figures(edit game)
     game.type_keys(" ")
 
     // Once the moves have run out, the shift plays on to its end.

@@ -1,9 +1,9 @@
 // A slow model of the report, from the rules' words. It watches a shift as it's played, and counts
 // the drops that enter each pipe. It reads neither the records nor the ticks on a portion.
-import ./bather { Guest }
-import ./roster { ShiftNumber, ShowerIndex }
-import ./shift { Shift }
-import ./shower { Valve }
+import /src/bather { Guest }
+import /src/roster { ShiftNumber, ShowerIndex }
+import /src/shift { Shift }
+import /src/shower { Valve }
 
 pub data Turn { shower: ShowerIndex, valve: Valve, notches: i8, after_tick: Size }
 
