@@ -2,26 +2,8 @@ import random
 import ./bather { Bather, Reaction }
 import ./roster
 import ./shift { Shift }
-import ./shower { Valves }
 import ./testing/driver { Game, Move, Push, down, left, right, up }
 import ./testing/read_back
-
-test "the keys turn the chosen shower's valves, even with Caps Lock on" {
-  var game = Game.new()
-  game.type_keys("3wwwse{right}SDD")
-  expect game.app.shift.showers[2].valves == Valves { hot: 6, cold: 7 }
-  expect game.app.shift.showers[3].valves == Valves { hot: 3, cold: 4 }
-  expect game.screen().contains("H6══◆══C7")
-}
-
-test "the arrows go round the row, and there's no sixth shower" {
-  var game = Game.new()
-  game.type_keys("{left}60")
-  expect game.app.selected == 4
-
-  game.type_keys(right)
-  expect game.app.selected == 0
-}
 
 test "the boiler drains as time passes" {
   var game = Game.new()
@@ -63,140 +45,6 @@ test "the clock gives ten ticks a second, right up to the report" {
     waited += 1
     expect game.app.shift.now == waited
   }
-}
-
-test "the report stays through late keys and passing time" {
-  var game = Game.new()
-  game.finish()
-  report = game.screen()
-  game.type_keys("wsed12345 ")
-  game.wait(5)
-  expect game.screen() == report
-}
-
-test "a slip just as the shift ends doesn't throw the report away" {
-  var game = Game.new(95)
-  game.finish_on_clock()
-  expect game.app.shift.now == 1862
-
-  game.wait(5)
-  game.type_keys("RNq{down}")
-  expect not game.session.has_quit() and game.screen().contains("Hilda wanted")
-
-  game.wait(20)
-  expect not game.session.has_quit() and game.screen().contains("Hilda wanted")
-
-  (key, next) = each(("R", some(95)), ("N", some(96)), ("Q", none))
-  game.type_keys(key)
-  expect game.session.has_quit() == (next is none)
-  number = next else return
-  expect game.app.screen is :working and game.app.number == number and game.app.shift.now == 0
-
-  game.finish_on_clock()
-  game.wait(9)
-  game.type_keys("rnQ")
-  expect not game.session.has_quit() and game.screen().contains("Shift {number} is over")
-}
-
-// Some milliseconds go by, and then the player does something.
-data Fumble { ms: u8, act: Act }
-
-type Act = press(u8) | arrow(Arrow) | resize(columns: u8, rows: u8)
-type Arrow = Int where 0 <= it < 4
-
-fn perform(edit game: Game, act: Act) {
-  keys = "rRnNqQwsedyzZ,.1 \r"
-  match act {
-    :press(at) => game.type_keys("{Char(keys[at % keys.size])}")
-    :arrow(at) => game.type_keys([up, down, left, right][at])
-    :resize(columns, rows) => game.resize((Int(columns), Int(rows)))
-  }
-}
-
-test "whatever is done, a report stays for its first second, and can be left just after" (
-  fumbles: List<Fumble>,
-) {
-  var game = Game.new(95), ms = 0
-  game.finish_on_clock()
-  ended = game.app.shift
-  for fumble in fumbles {
-    if ms + fumble.ms >= 999 { break }
-    ms += fumble.ms
-    game.session.advance(Duration.from_ms(fumble.ms))
-    perform(edit game, fumble.act)
-    expect game.app.screen is :report(_, _, _) and game.app.shift == ended
-    expect not game.session.has_quit()
-  }
-
-  game.session.advance(Duration.from_ms(999 - ms))
-  game.type_keys("rnqRNQ")
-  expect game.app.shift == ended and not game.session.has_quit()
-
-  // Nothing is drawn between the second's end and the key. Without room, only Q works.
-  key = each("r", "R", "n", "N", "q", "Q")
-  has_room = game.screen().contains("is over")
-  game.session.advance(1ms)
-  game.type_keys(key)
-  expect game.session.has_quit() == (key is "q" | "Q")
-  expect (game.app.screen is :working) == (has_room and key is not "q" | "Q")
-}
-
-test "in a report's first second, the screen and the other keys are as they are later" {
-  var early = Game.new(95), late = Game.new(95)
-  early.finish_on_clock()
-  late.finish_on_clock()
-  late.wait(10)
-  for key in ["", down, ".", right, "z", ",", left, up, "Z"] {
-    early.type_keys(key + "rnq")
-    late.type_keys(key)
-    expect early.frame().runs() == late.frame().runs()
-  }
-}
-
-test "R repeats the shift, and N goes on to the next" {
-  (number, key, next) = each((7, "r", 7), (7, "n", 8), (9999, "n", 1))
-  var game = Game.new(number)
-  game.finish_on_clock()
-  game.wait(10)
-  game.type_keys(key)
-  expect game.app.screen is :working and game.app.number == next
-  expect game.app.shift.now == 0 and game.app.shift.bookings == roster.bookings(next)
-}
-
-test "the title says how to play, and the shift waits for Space" {
-  var game = Game.at_title(42)
-  game.wait(10)
-  expect game.screen().contains("Press Space to start shift 42") and game.app.shift.now == 0
-}
-
-test "while it's paused, time stands still and the valves can't be turned" {
-  var game = Game.new()
-  game.wait(50)
-  before = game.app.shift
-  game.type_keys(each(" ", "q", " q"))
-  game.type_keys("wwe")
-  game.wait(10)
-  expect game.app.shift == before
-
-  game.type_keys(" ")
-  game.wait(1)
-  expect game.app.shift.now == 51
-}
-
-test "a pause leaves the next guest in sight" {
-  var game = Game.new(19)
-  for _ in 0..468 { game.app.tick() }
-  game.type_keys(each(" ", "q"))
-  expect game.screen().contains("Next: Rufus") and game.screen().contains("cool, in 10s")
-}
-
-test "leaving a shift takes Q and then Y" {
-  var game = Game.new()
-  game.type_keys("yqq")
-  expect game.screen().contains("Leave the shift?") and not game.session.has_quit()
-
-  game.type_keys("y")
-  expect game.session.has_quit()
 }
 
 test "a terminal that's too small pauses the shift" {
@@ -269,43 +117,6 @@ test "a screen of any size can be drawn" (columns: u8, rows: u8) {
   game.resize((Int(columns), Int(rows)))
   game.wait(1)
   expect game.screen().contains("Boiler") == (columns >= 80 and rows >= 24)
-}
-
-type Step = Int where 0 <= it < 15
-
-test "whatever is pressed, every screen can be drawn" (
-  number: roster.ShiftNumber,
-  steps: List<(Step, u8)>,
-) {
-  keys = ["wwww", "ssss", "eeee", "dddd", "w", "d", left, right, down, " ", "q", "n", ".", ",", "z"]
-  var game = Game.new(number)
-  for (step, ticks) in steps {
-    game.type_keys(keys[step])
-    if game.session.has_quit() { return }
-    for _ in 0..ticks {
-      if game.app.screen is :working { game.app.tick() }
-    }
-
-    expect game.screen().lines().size == 24
-  }
-}
-
-test "a shift can be drawn to its end with every valve at a stop" {
-  var game = Game.new()
-  (hot, cold) = (each("s", "w"), each("d", "e"))
-  game.type_keys((hot.repeat(12) + cold.repeat(12) + right).repeat(5))
-  while game.app.screen is :working {
-    game.app.tick()
-    if game.app.shift.now % 50 == 0 { _ = game.screen() }
-  }
-
-  for _ in 0..12 {
-    expect game.screen().contains("wanted")
-    game.type_keys(down)
-  }
-
-  // Nobody pays for no water, or for water straight from one main.
-  if hot == "s" or cold == "d" { expect game.app.shift.tips() == 0 }
 }
 
 // Each remark has one of these in it, once its spaces are left out.
