@@ -1,6 +1,6 @@
 // Types into the built program, PROGRAM, on a terminal of its own, and checks what it draws.
 //
-// Whole screens are tested in src/view.tests.
+// Whole screens are tested in src/play/.
 import exec
 import net
 import settings
