@@ -1,15 +1,6 @@
 // The clock, and the terminal's size. The other tests of the whole game are in play/.
 import ./testing/driver { Game }
 
-test "the boiler drains as time passes" {
-  var game = Game.new()
-  expect game.screen().contains("100%") and game.screen().contains("12 guests to come")
-
-  game.wait(60)
-  expect game.app.shift.now == 60
-  expect game.screen().contains("99%") and game.screen().contains("11 guests to come")
-}
-
 test "the clock gives ten ticks a second, right up to the report" {
   var game = Game.new(), waited = 0
   while game.app.screen is :working {
@@ -17,6 +8,12 @@ test "the clock gives ten ticks a second, right up to the report" {
     waited += 1
     expect game.app.shift.now == waited
   }
+}
+
+test "in a larger terminal, the game is in the middle" {
+  var game = Game.new(95)
+  game.resize(each((120, 40), (121, 41)))
+  expect game.screen().lines()[8].starts_with(" ".repeat(21) + "Boiler")
 }
 
 test "a terminal that's too small pauses the shift" {

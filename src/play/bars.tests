@@ -29,3 +29,20 @@ test "a slip in a column's last tick shows in that column's bar alone" {
   expect read_back.chart_bars(game.frame(), "cold")
     == List.filled_by(48, column => if column == shut { 0 } else { 6 })
 }
+
+test "if a valve goes both ways in a column, its bar shows only the larger move" {
+  var game = Game.new(95)
+  game.run_to(997)
+  game.type_keys("2ddd")
+  game.run_to(1000)
+  game.type_keys("eeeeeee")
+  game.report_after(1003, "dddd", "Zelda")
+  expect read_back.chart_bars(game.frame(), "cold")
+    == List.filled_by(48, column => if column == 8 { 10 } else { 6 })
+
+  // The readout still tells of the smaller one.
+  expect game.read_after("") == [
+    "║ 13.1s scalded 39.05° scalded: 7.9s shower 2, H4 C6 → H4 C3",
+    "╎ sent 5.0s before at H4 C3",
+  ]
+}

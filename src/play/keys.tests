@@ -1,12 +1,19 @@
 // What the keys do on each screen. The report's other keys are in cursor, zoom and hold.
 import /src/roster
 import /src/shower { Valves }
-import /src/testing/driver { Game, down, left, right }
+import /src/testing/driver { Game, down, enter, escape, left, right }
 
 test "the title says how to play, and the shift waits for Space" {
   var game = Game.at_title(42)
   game.wait(10)
   expect game.screen().contains("Press Space to start shift 42") and game.app.shift.now == 0
+}
+
+test "Enter starts the shift too, and so does Esc" {
+  var game = Game.at_title(95)
+  game.type_keys(each(enter, escape))
+  game.wait(1)
+  expect game.app.screen is :working and game.app.shift.now == 1
 }
 
 test "the keys turn the chosen shower's valves, even with Caps Lock on" {
@@ -40,9 +47,20 @@ test "while it's paused, time stands still and the valves can't be turned" {
   expect game.app.shift.now == 51
 }
 
+test "Esc pauses the shift, and then Esc or Enter carries on" {
+  var game = Game.new(95)
+  game.type_keys(escape)
+  game.wait(1)
+  expect game.screen().contains("Paused.") and game.app.shift.now == 0
+
+  game.type_keys(each(escape, enter))
+  game.wait(1)
+  expect game.app.screen is :working and game.app.shift.now == 1
+}
+
 test "a pause leaves the next guest in sight" {
   var game = Game.new(19)
-  for _ in 0..468 { game.app.tick() }
+  game.run_to(468)
   game.type_keys(each(" ", "q"))
   expect game.screen().contains("Next: Rufus") and game.screen().contains("cool, in 10s")
 }
@@ -54,6 +72,16 @@ test "leaving a shift takes Q and then Y" {
 
   game.type_keys("y")
   expect game.session.has_quit()
+}
+
+test "asked whether to leave the shift, each of N, Esc and Enter carries on" {
+  var game = Game.new(95)
+  game.type_keys("q")
+  expect game.screen().contains("Leave the shift?")
+
+  game.type_keys(each("n", "N", escape, enter))
+  game.wait(1)
+  expect game.app.screen is :working and game.app.shift.now == 1 and not game.session.has_quit()
 }
 
 test "the report stays through late keys and passing time" {

@@ -89,3 +89,31 @@ test "a complaint that a trickle hides has its cause, and a bather with no water
   game.choose("Priya")
   expect game.read_after("") == ["║ 0.0s dry", ""] and game.read_after(".") == ["║ 0.0s dry", ""]
 }
+
+test "a bather who's dry between portions yelps at each, but has only one complaint" {
+  var game = Game.new(95)
+  game.report_after(0, "5sssdddddd", "Hilda")
+  expect game.heading().ends_with(", 10 yelps")
+  for keys in ["", "."] {
+    expect game.read_after(keys)
+      == ["║ 1.5s freezing 28° freezing: it was standing in the pipe", "standing water"]
+  }
+}
+
+test "a turn just after a bather's first tick isn't named as a cause" {
+  var game = Game.new(95)
+  game.report_after(919, "2dddddd", "Zelda")
+  expect game.read_after("") == [
+    "║ 13.4s scalded 51.76° scalded: the first of Zelda's own water",
+    "╎ sent 13.0s before at H4 C0",
+  ]
+}
+
+test "a bather who storms out for want of water has no complaint to jump to" {
+  var game = Game.new(95)
+  game.report_after(1000, "2ssssdddddd", "Zelda")
+  expect game.screen().contains("> Zelda  stormed") and game.heading().ends_with(", 0 yelps")
+
+  opening = game.read_after("")
+  expect opening[0] == "║ 0.0s content 32.57°" and game.read_after(".") == opening
+}

@@ -31,6 +31,18 @@ fn remarks_shown(screen: Str, remarks: [Str]) -> Int {
   remarks.count(remark => screen.contains(remark))
 }
 
+test "a stall shows its delay once it's in use, or just ages if that's very long" {
+  (others, delay) = each(("", "67.6s"), ("1wwwwwwww2wwwwwwww3wwwwwwww4wwwwwwww", "ages"))
+  var game = Game.new(95)
+  game.type_keys("5sssdddddd" + others)
+  game.run_to(442)
+  expect read_back.stalls(game.frame())[4].delay() == ""
+
+  game.run_to(443)
+  expect read_back.stalls(game.frame())[4].delay() == delay
+  expect game.bather(4).guest.name == "Hilda"
+}
+
 test "hot water shows at the valves' end of the pipe, while the spray is still cold" {
   var game = Game.new()
   game.make(Move { shower: 0, push: :less_hot, notches: 12, ticks: 150 })

@@ -13,6 +13,8 @@ pub const up = "\x1b[A"
 pub const down = "\x1b[B"
 pub const left = "\x1b[D"
 pub const right = "\x1b[C"
+pub const enter = "\r"
+pub const escape = "\x1b"
 
 pub data Game { app: App, session: ui.Session }
 
@@ -39,7 +41,7 @@ pub fn Game.reporting(number: ShiftNumber, name: Str) -> Game {
 // Zelda's chart, when her cold valve was shut after this tick, and opened again after the next.
 pub fn Game.after_slip(tick: Size) -> Game {
   var game = Game.new(95)
-  while game.app.shift.now < tick { game.app.tick() }
+  game.run_to(tick)
   game.type_keys("2dddddd")
   game.report_after(tick + 1, "eeeeee", "Zelda")
   game
@@ -66,6 +68,11 @@ pub fn Game.wait(edit self, ticks: Size) {
   }
 }
 
+// Runs to the end of this tick of the shift, without drawing it.
+pub fn Game.run_to(edit self, tick: Size) {
+  while @app.shift.now < tick { @app.tick() }
+}
+
 // Runs to the end of the shift without drawing it.
 pub fn Game.finish(edit self) {
   while @app.screen is :working { @app.tick() }
@@ -75,7 +82,7 @@ pub fn Game.finish(edit self) {
 pub fn Game.finish_on_clock(edit self) {
   var ended = copy @app
   while ended.screen is :working { ended.tick() }
-  while @app.shift.now + 1 < ended.shift.now { @app.tick() }
+  @run_to(ended.shift.now - 1)
   @wait(1)
 }
 
@@ -108,7 +115,7 @@ pub fn Game.choose(edit self, name: Str) {
 
 // Types these keys after that tick, and then plays to the end and chooses a bather.
 pub fn Game.report_after(edit self, tick: Size, keys: Str, name: Str) {
-  while @app.shift.now < tick { @app.tick() }
+  @run_to(tick)
   @type_keys(keys)
   @finish()
   @choose(name)
@@ -126,7 +133,7 @@ pub fn Game.screen(edit self) -> Text { @frame().text() }
 
 // Plays up to this tick, and returns how far a stall's ◆ is from the shower head, if it shows.
 pub fn Game.diamond_after(edit self, tick: Size, at: ShowerIndex) -> Int? {
-  while @app.shift.now < tick { @app.tick() }
+  @run_to(tick)
   stall = read_back.stalls(@frame())[at]
   if not stall.text().contains("◆") { return none }
   stall.pipe().find_where(cell => cell.text == "◆") else stall.pipe().size
@@ -137,6 +144,11 @@ pub fn Game.bather(self, at: ShowerIndex) -> Bather {
 }
 
 // Looking at the report.
+
+pub fn Game.heading(edit self) -> Text {
+  (_, some(heading)) = @screen().lines()[1].cut_text("┃") else panic("the report isn't up")
+  "{heading.trim()}"
+}
 
 // Where the cursor is after each of these keys.
 pub fn Game.cursors(edit self, keys: [Str]) -> List<Int> {

@@ -144,6 +144,11 @@ pub fn Stall.pipe(self) -> List<Run> {
   cells
 }
 
+// What's written to the right of the shower head.
+pub fn Stall.delay(self) -> Text {
+  "{@rows[head_row][head_column + 3..].map(cell => cell.text).join("").trim()}"
+}
+
 // The drops between the shower head and the bather's feet.
 pub fn Stall.spray(self) -> List<Run> {
   @rows[head_row + 1..head_row + 6].flat_map(cells => cells.filter(cell => cell.text is "╎" | "·"))
