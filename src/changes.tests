@@ -1,24 +1,15 @@
-import ./bather { Guest }
-import ./roster { Booking }
 import ./shift { Shift }
+import ./testing/fixtures { booking, run_to }
 
 // Mabel has shower 4 from tick 10 to 29, and Otto has shower 2 from 20 to 29.
 fn shift_at(now: Size) -> Shift {
-  var shift = Shift.new([booking("Mabel", 3, 10, 20), booking("Otto", 1, 20, 10)])
-  shift.run_to(now)
+  var shift = Shift.new([booking(3, 10, 20, "Mabel"), booking(1, 20, 10, "Otto")])
+  run_to(edit shift, now)
   shift
 }
 
-fn booking(name: Str, shower: ShowerIndex, due: Size, stay: Size) -> Booking {
-  Booking { guest: Guest { name, ideal: 35_00, tolerance: 10_00, stay }, shower, due }
-}
-
-fn Shift.run_to(edit self, now: Size) {
-  while @now < now { @tick() }
-}
-
 fn Shift.all_changes(edit self) -> List<Change> {
-  @run_to(40)
+  run_to(edit self, 40)
   during(@records, 1, 40)
 }
 

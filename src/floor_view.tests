@@ -1,11 +1,8 @@
 import ./bather { Bather, Guest }
 import ./roster { Booking, ShiftNumber }
 import ./shower { Shower, Valve }
+import ./testing/fixtures { run_to }
 import ./water { Water }
-
-fn Shift.wait_until(edit self, tick: Size) {
-  while @now < tick { @tick() }
-}
 
 fn Shift.screen(self) -> Text {
   var frame = Frame.new((paint.columns, paint.rows))
@@ -29,7 +26,7 @@ fn stall_of(screen: Str, at: ShowerIndex) -> List<Text> {
 
 test "a guest is announced below the bather who's still in their stall" {
   var shift = Shift.new(roster.bookings(19))
-  shift.wait_until(467)
+  run_to(edit shift, 467)
   expect not shift.screen().contains("Rufus")
 
   shift.tick()
@@ -48,34 +45,34 @@ test "a guest is announced below the bather who's still in their stall" {
     "cool, in 10s",
   ]
 
-  shift.wait_until(510)
+  run_to(edit shift, 510)
   expect shift.stall(0)
     == ["Wilbur", "tipped $3.90", "──> 1 Rufus <───", "likes it cool", "due in 6s"]
 }
 
 test "an announcement outlasts the bather before, and ends as the guest arrives" {
   var shift = Shift.new(roster.bookings(26))
-  shift.wait_until(1416)
+  run_to(edit shift, 1416)
   expect not shift.screen().contains("Basil")
 
   shift.tick()
   expect shift.stall(3).last_items(5)
     == ["──── 4 Aino ────", "likes it cool", "♥♥♥♥♥♥   5s", "Next: Basil", "warm, in 10s"]
 
-  shift.wait_until(1466)
+  run_to(edit shift, 1466)
   expect shift.stall(3).last_items(3) == ["─── 4 Basil ────", "likes it warm", "due in 6s"]
 
-  shift.wait_until(1517)
+  run_to(edit shift, 1517)
   expect shift.stall(3).last_items(3) == ["─── 4 Basil ────", "likes it warm", "♥♥♥♥♥♥  53s"]
 }
 
 test "a guest is announced no sooner when the bather before storms out" {
   var shift = Shift.new(roster.bookings(19))
   shift.turn(0, :cold, -12)
-  shift.wait_until(300)
+  run_to(edit shift, 300)
   expect shift.stall(0) == ["Wilbur", "stormed out!", "─────> 1 <──────"]
 
-  shift.wait_until(467)
+  run_to(edit shift, 467)
   expect not shift.screen().contains("Rufus")
 
   shift.tick()
@@ -169,7 +166,7 @@ test "no temperature is shown as a number during a shift" (number: ShiftNumber, 
 
     // What's left is the count of guests to come, and the showers' numbers.
     expect bare_figures(screen) == ["{shift.bookings.size}", "1", "2", "3", "4", "5"]
-    shift.wait_until(shift.now + 47)
+    run_to(edit shift, shift.now + 47)
   }
 }
 

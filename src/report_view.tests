@@ -1,15 +1,16 @@
 import random
 import extra/tui { Color }
 import ./bather { Guest, Reaction }
-import ./roster { Booking, ShowerIndex }
+import ./roster { ShowerIndex }
 import ./shower { Sample, Shower, Valve, Visit }
+import ./testing/fixtures { booking, finish }
 import ./testing/read_back { ChartRow, Look, chart_bars, chart_rows, chart_signs }
 import ./water { Temperature, Water }
 
 // The report on a shift in which no valve was touched, with this bather chosen.
 fn report(number: ShiftNumber, name: Str, is_zoomed: Bool = false) -> Frame {
   var shift = Shift.new(roster.bookings(number))
-  while not shift.is_over() { shift.tick() }
+  finish(edit shift)
   chosen = shift.records.find_where(record => record.visit.bather.guest.name == name)
   drawn(number, shift, chosen else panic("{name} didn't come"), is_zoomed: is_zoomed)
 }
@@ -97,16 +98,14 @@ test "the legend says what the lines, the band, the bars and the signs are" {
   ]
 }
 
-// A guest who could tip this many cents. An easy one does, and any other is scalded throughout.
-fn booking(shower: ShowerIndex, cents: Size, is_easy: Bool) -> Booking {
-  (name, ideal) = if is_easy { ("Fern", 35_00) } else { ("Otto", 0) }
-  Booking { guest: Guest { name, ideal, tolerance: 10_00, stay: 80 + cents }, shower, due: 1 }
-}
-
-// The report on a shift that earned this much of a possible $10.
+// The report on a shift that earned this much of a possible $10. Nothing counts for 80 ticks, and
+// then Fern is content throughout, and Otto is scalded.
 fn report_on_tips(cents: Size) -> List<Text> {
-  var shift = Shift.new([booking(0, cents, true), booking(1, 1000 - cents, false)])
-  while not shift.is_over() { shift.tick() }
+  var shift = Shift.new([
+    booking(0, 1, 80 + cents, "Fern"),
+    booking(1, 1, 80 + 1000 - cents, "Otto", ideal: 0),
+  ])
+  finish(edit shift)
   drawn(1, shift, 0).text().lines().map(line => "{line.trim()}")
 }
 
@@ -262,7 +261,7 @@ fn expect_true_charts(number: ShiftNumber, turns: [Turn]) {
     for _ in 0..turn.ticks_after { shift.tick() }
   }
 
-  while not shift.is_over() { shift.tick() }
+  finish(edit shift)
   expect shift.records.size == 12
   for chosen, record in shift.records {
     (guest, samples) = (record.visit.bather.guest, record.visit.samples)

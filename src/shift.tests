@@ -1,15 +1,6 @@
-import ./bather { Guest }
 import ./roster { ShiftNumber }
+import ./testing/fixtures { booking, run_to }
 import ./water { drops_per_portion }
-
-// A guest who's content at any temperature that these tests send.
-fn booking(shower: ShowerIndex, due: Size, stay: Size) -> Booking {
-  Booking { guest: Guest { name: "Mabel", ideal: 35_00, tolerance: 10_00, stay }, shower, due }
-}
-
-fn Shift.wait(edit self, ticks: Size) {
-  for _ in 0..ticks { @tick() }
-}
 
 fn Shift.delay(self, shower: ShowerIndex) -> Size {
   @showers[shower].delay() else panic("no water is flowing")
@@ -19,10 +10,10 @@ fn Shift.mixture(self, shower: ShowerIndex) -> Int { @showers[shower].pipe.cup.t
 
 test "nothing flows until a guest is due, and the shift ends when the last one leaves" {
   var shift = Shift.new([booking(2, 10, 100)])
-  shift.wait(9)
+  run_to(edit shift, 9)
   expect shift.boiler == Boiler.full() and shift.next_booking(2) is not none
 
-  shift.wait(99)
+  run_to(edit shift, 108)
   expect shift.showers[2].visit is not none and not shift.is_over()
 
   shift.tick()
@@ -32,35 +23,35 @@ test "nothing flows until a guest is due, and the shift ends when the last one l
 
 test "an arrival slows and cools another shower, and a departure undoes that" {
   var shift = Shift.new([booking(0, 1, 400), booking(4, 50, 50)])
-  shift.wait(49)
+  run_to(edit shift, 49)
   (delay_alone, mixture_alone) = (shift.delay(0), shift.mixture(0))
 
-  shift.wait(50)
+  run_to(edit shift, 99)
   mixture_shared = shift.mixture(0)
   expect shift.delay(0) > delay_alone and mixture_shared < mixture_alone - 25
 
-  shift.wait(10)
+  run_to(edit shift, 109)
   expect shift.delay(0) == delay_alone and shift.mixture(0) > mixture_shared
 }
 
 test "opening one shower's cold valve warms another" {
   var shift = Shift.new([booking(0, 1, 400), booking(1, 1, 400)])
-  shift.wait(20)
+  run_to(edit shift, 20)
   before = shift.mixture(0)
   shift.turn(1, :cold, 6)
-  shift.wait(20)
+  run_to(edit shift, 40)
   expect shift.mixture(0) > before + 50
 }
 
 test "a guest whose shower is taken waits for it" {
   var shift = Shift.new([booking(0, 1, 30), booking(0, 2, 40)])
-  shift.wait(70)
+  run_to(edit shift, 70)
   expect shift.records.map(record => record.visit.samples.size) == [30, 40]
 }
 
 test "a turn isn't felt until the water ahead of it has run out" (valve: Valve, notches: i8) {
   var shift = Shift.new([booking(3, 1, 600)])
-  shift.wait(100)
+  run_to(edit shift, 100)
   var ahead = copy shift.showers[3].pipe.portions
   if shift.showers[3].visit?.bather.felt is some(portion) { ahead.push(portion) }
   shift.turn(3, valve, notches)
@@ -88,11 +79,11 @@ test "however the valves are turned, the shift ends with a record of every guest
   var shift = Shift.new(bookings)
   for turn in turns {
     shift.turn(turn.shower, turn.valve, turn.notches)
-    if not shift.is_over() { shift.wait(turn.ticks_after) }
+    if not shift.is_over() { run_to(edit shift, shift.now + turn.ticks_after) }
   }
 
   last_tick = bookings.map(each => each.due + each.guest.stay).max() else panic("nobody came")
-  while shift.now < last_tick { shift.tick() }
+  run_to(edit shift, last_tick)
   expect shift.is_over()
   expect shift.records.map(record => (record.visit.bather.guest.name, record.shower)).sorted()
     == bookings.map(each => (each.guest.name, each.shower)).sorted()
@@ -158,7 +149,7 @@ test "a notch more of each is never a trickle" {
 
 test "once a trickle is cured, the complaint soon stops, and doesn't come back" {
   var shift = with_valves(12, [(1, 2), (4, 6)])
-  shift.wait(300)
+  run_to(edit shift, 300)
   before = shift.showers[0].visit?.bather else panic("nobody is here")
   expect before.guest.name == "Fern" and before.reaction() is :trickle
 

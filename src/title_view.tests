@@ -1,7 +1,6 @@
-import ./bather { Guest }
-import ./roster { Booking }
 import ./shift { Shift }
 import ./shower { Valve }
+import ./testing/fixtures { booking }
 
 fn title() -> Text {
   var frame = Frame.new((paint.columns, paint.rows))
@@ -10,10 +9,7 @@ fn title() -> Text {
 }
 
 // Showers 1 and 2 are in use.
-fn neighbors() -> Shift {
-  guest = Guest { name: "Mabel", ideal: 38_00, tolerance: 1_50, stay: 600 }
-  Shift.new(List.filled_by(2, shower => Booking { guest, shower, due: 1 }))
-}
+fn neighbors() -> Shift { Shift.new([booking(0, 1, 600), booking(1, 1, 600)]) }
 
 // The temperature that shower 1's valves send in the next tick.
 fn next_sent(take shift: Shift) -> Int {
