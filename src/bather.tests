@@ -1,8 +1,5 @@
 import random
-
-fn newcomer() -> Bather {
-  Bather.new(Guest { name: "Mabel", ideal: 38_00, tolerance: 1_50, stay: 600 })
-}
+import ./testing/fixtures { mabel }
 
 // Lands one portion in every `gap` ticks.
 fn Bather.soak(edit self, temperature: Temperature, ticks: Size, gap: Size = 1) {
@@ -16,13 +13,13 @@ fn Bather.soak(edit self, temperature: Temperature, ticks: Size, gap: Size = 1) 
 }
 
 fn stepped_in() -> Bather {
-  var bather = newcomer()
+  var bather = Bather.new(mabel)
   bather.soak(38_00, testing_ticks)
   bather
 }
 
 fn reaction_to(temperature: Temperature, gap: Size = 1) -> Reaction {
-  var bather = newcomer()
+  var bather = Bather.new(mabel)
   bather.soak(temperature, 200, gap)
   bather.reaction()
 }
@@ -42,7 +39,7 @@ test "under three portions a second is a trickle, which can still scald" {
 }
 
 test "a bather is dry before the first portion, and soon after the last" {
-  var bather = newcomer()
+  var bather = Bather.new(mabel)
   expect bather.reaction() == :dry
 
   bather.soak(60_00, 1)
@@ -54,13 +51,13 @@ test "a bather is dry before the first portion, and soon after the last" {
 }
 
 test "nothing counts while they test the water" {
-  var bather = newcomer()
+  var bather = Bather.new(mabel)
   bather.soak(each(14_00, 38_00), testing_ticks)
   expect bather.yelps == 0 and bather.tip() == 0 and bather.patience == max_patience
 }
 
 test "stepping into cold water is a yelp" {
-  var bather = newcomer()
+  var bather = Bather.new(mabel)
   bather.soak(14_00, testing_ticks + 1)
   expect bather.yelps == 1
 }
@@ -79,7 +76,7 @@ test "a yelp after a dry spell counts again" {
 }
 
 test "a perfect shower earns the best tip" {
-  var bather = newcomer()
+  var bather = Bather.new(mabel)
   while not bather.is_done() { bather.soak(38_00, 1) }
   expect bather.ticks_here == 600 and bather.tip() == 520 and bather.guest.best_tip() == 520
 }
@@ -104,7 +101,7 @@ test "comfort wins their patience back" {
 test "a bather stands 36 seconds of grumbling, or 18 of yelping" {
   (temperature, gap, ticks) =
     each((35_00, 1, 360), (41_00, 1, 360), (38_00, 4, 360), (14_00, 1, 180), (60_00, 1, 180))
-  var bather = newcomer()
+  var bather = Bather.new(mabel)
   bather.soak(temperature, testing_ticks, gap)
   var late = copy bather
   bather.soak(temperature, ticks - 1, gap)
@@ -113,7 +110,7 @@ test "a bather stands 36 seconds of grumbling, or 18 of yelping" {
 }
 
 test "a bather stands 18 seconds of being dry" {
-  var bather = newcomer()
+  var bather = Bather.new(mabel)
   while not bather.is_done() { bather.bathe([]) }
   expect bather.has_stormed_out() and bather.ticks_here == 80 + 180 and bather.yelps == 0
 }
@@ -135,7 +132,7 @@ fn Bather.splash(edit self, temperature: Temperature, portions: Size) {
 
 test "at just six portions in two seconds, a complaint of a trickle neither starts nor stops" {
   (first_gap, opinion) = each((1, Reaction.content), (10, Reaction.trickle))
-  var bather = newcomer()
+  var bather = Bather.new(mabel)
   bather.soak(38_00, each(20, 100), first_gap)
   for tick in 0..400 {
     bather.splash(38_00, if tick % 10 is 0 | 3 | 6 { 1 } else { 0 })
@@ -160,7 +157,7 @@ data Splash { gap: Gap, portions: Handful, warmth: Warmth }
 
 // Keeps the whole history of what has landed, and works out each reaction from that.
 fn expect_true_reactions(splashes: [Splash]) {
-  var bather = newcomer(), history = List<Size>(), last: Warmth? = none, is_trickle = false
+  var bather = Bather.new(mabel), history = List<Size>(), last: Warmth? = none, is_trickle = false
   for splash in splashes {
     for portions in List.filled(splash.gap, Size(0)) + [splash.portions] {
       bather.splash(splash.warmth.temperature, portions)

@@ -1,46 +1,45 @@
 import ./bather { Tolerance }
-import ./shower { Shower, Valve, Valves }
+import ./shower { Valve, Valves }
+import ./testing/fixtures { mabel, record_of, send, stall_with }
 import ./testing/read_back { Look, chart_bars, chart_marks, chart_rows, chart_signs }
-import ./water { Water }
 
 // Sends half a portion a tick, at each of these temperatures in turn, down a pipe of 4 seconds. The
 // hot valve opens fully after 12 seconds.
-fn visit_of(ideal: Temperature, sent: [Temperature], tolerance: Tolerance = 1_50) -> Visit {
-  var stall = Shower.new(20)
-  stall.admit(Guest { name: "Mabel", ideal, tolerance, stay: sent.size })
+fn record_sending(
+  ideal: Temperature,
+  sent: [Temperature],
+  tolerance: Tolerance = mabel.tolerance,
+) -> Record {
+  var stall = stall_with(Guest { ..mabel, ideal, tolerance }, pipe_length: 20)
   for tick, temperature in sent {
     if tick == 120 { stall.turn(:hot, 12) }
-    stall.run(Water { drops: 500, temperature }, Water { drops: 0, temperature }, tick + 1)
+    send(edit stall, 500, temperature)
   }
 
-  stall.visit else panic("nobody is here")
+  record_of(stall)
 }
 
 fn drawn(
-  visit: Visit,
+  record: Record,
   palette: ColorSupport,
   during: [Change] = [],
   is_zoomed: Bool = false,
 ) -> Frame {
   var frame = Frame.new(size)
-  draw(
-    edit frame,
-    Record { shower: 0, visit, ended_at: visit.samples.size },
-    during,
-    visit.samples.size - 1,
-    is_zoomed,
-    palette,
-  )
+  draw(edit frame, record, during, record.visit.samples.size - 1, is_zoomed, palette)
   frame
 }
 
-fn charted(visit: Visit, is_zoomed: Bool = false) -> List<Text> {
-  drawn(visit, :ansi16, is_zoomed: is_zoomed).text().lines().map(line => "{line.trim_end()}")
+fn charted(record: Record, is_zoomed: Bool = false) -> List<Text> {
+  drawn(record, :ansi16, is_zoomed: is_zoomed).text().lines().map(line => "{line.trim_end()}")
 }
 
 test "the chart sets what was felt against what was sent, and against the valves" {
   lines = charted(
-    visit_of(38_00, List.filled(120, Temperature(38_00)) + List.filled(120, Temperature(46_00)))
+    record_sending(
+      38_00,
+      List.filled(120, Temperature(38_00)) + List.filled(120, Temperature(46_00)),
+    )
   )
 
   // The standing water lasts 4 seconds. What's sent at 12 seconds is felt at 16. The cursor is on
@@ -70,7 +69,7 @@ test "the chart sets what was felt against what was sent, and against the valves
 
 test "zoomed in, the lines stop at the edges, and arrows stand for the yelps beyond them" {
   sent = List.filled(120, Temperature(38_00)) + List.filled(120, Temperature(46_00))
-  expect charted(visit_of(38_00, sent), is_zoomed: true)[..12] == [
+  expect charted(record_sending(38_00, sent), is_zoomed: true)[..12] == [
     "   43° │                        ⡇       ⡇▲▲▲▲▲▲▲▲▲▲▲▲▲▲▲",
     "   42° │                        ⡇       ⡇      ╎       ║",
     "   41° │                        ⡇       ⡇      ╎       ║",
@@ -89,7 +88,7 @@ test "zoomed in, the lines stop at the edges, and arrows stand for the yelps bey
 test "zoomed in, water is off the chart from 5.5° away, on either side" {
   (water, degrees, symbol) =
     each((43_49, 43, '⠉'), (43_50, 43, '▲'), (32_51, 33, '⣀'), (32_50, 33, '▼'))
-  lines = charted(visit_of(38_00, List.filled(240, Temperature(water))), is_zoomed: true)
+  lines = charted(record_sending(38_00, List.filled(240, Temperature(water))), is_zoomed: true)
   expect lines[43 - degrees].ends_with("{symbol}".repeat(30))
 }
 
@@ -98,7 +97,7 @@ test "any temperatures fit on the chart" (
   first: Temperature,
   rest: List<Temperature>,
 ) {
-  expect charted(visit_of(ideal, [first] + rest))[rows_each_side].contains("{ideal / 100}° │")
+  expect charted(record_sending(ideal, [first] + rest))[rows_each_side].contains("{ideal / 100}° │")
 }
 
 type Degrees = Int where 20 <= it <= 50
@@ -110,7 +109,7 @@ test "each row is shaded by how much of it the bather wanted" (
   quarters: Quarters,
   water: Degrees,
 ) {
-  rows = chart_rows(drawn(visit_of(ideal * 100, [water * 100], quarters * 25), :ansi256))
+  rows = chart_rows(drawn(record_sending(ideal * 100, [water * 100], quarters * 25), :ansi256))
   expect rows.size == 11
 
   (coolest, warmest) = (ideal * 100 - quarters * 25, ideal * 100 + quarters * 25)
@@ -146,18 +145,16 @@ test "a quick turn and back shows, even just after another" {
 // that the chart agrees with itself.
 test "every part of a chart puts a tick in the same column" {
   (ticks, at) = (each(260, 407, 479, 480, 481, 560), each(1..240))
-  var stall = Shower.new(20)
-  stall.admit(Guest { name: "Mabel", ideal: 28_00, tolerance: 1_50, stay: ticks })
+  var stall = stall_with(Guest { ..mabel, ideal: 28_00 }, pipe_length: 20)
   for tick in 0..ticks {
     for valve in Valve.all {
       stall.turn(valve, if tick == at { 12 } else { -12 })
     }
 
-    temperature = if tick == at { 33_00 } else { 28_00 }
-    stall.run(Water { drops: 1000, temperature }, Water { drops: 0, temperature }, tick + 1)
+    send(edit stall, 1000, if tick == at { 33_00 } else { 28_00 })
   }
 
-  record = Record { shower: 0, visit: stall.visit else panic("nobody is here"), ended_at: ticks }
+  record = record_of(stall)
   during = [Change { tick: at + 1, shower: 1, event: :arrival("Otto") }]
   var sending = Frame.new(size), landing = Frame.new(size)
   draw(edit sending, record, during, at, false, :ansi256)
@@ -180,7 +177,7 @@ test "a dim row is stippled just where its gray wouldn't show" {
     (ColorSupport.no_color, true),
   )
 
-  rows = chart_rows(drawn(visit_of(38_00, List.filled(240, Temperature(38_00))), palette))
+  rows = chart_rows(drawn(record_sending(38_00, List.filled(240, Temperature(38_00))), palette))
   expect rows.count(row => row.look is :dim) == 2
   expect rows.all(row => (row.stippled > 0) == (is_stippled and row.look is :dim))
 }
@@ -199,7 +196,7 @@ test "the strip has a sign for each kind of change elsewhere, and another for a 
     Change { tick: 480, shower: 2, event: :departure("Fern") },
   ]
 
-  frame = drawn(visit_of(38_00, List.filled(480, Temperature(38_00))), :ansi256, during)
+  frame = drawn(record_sending(38_00, List.filled(480, Temperature(38_00))), :ansi256, during)
   expect chart_signs(frame) == [(0, '+'), (1, '↕'), (2, '*'), (47, '-')]
 }
 

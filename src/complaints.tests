@@ -1,20 +1,13 @@
 import ./bather { Guest }
-import ./shower { Shower }
-import ./water { Temperature, Water }
+import ./testing/fixtures { mabel, send, stall_with, visit_in }
+import ./water { Temperature }
 
 // Mabel wants 26.5° to 29.5°, so the standing water suits her. Her pipe holds one portion. Each
 // step sends some drops at a temperature in each of some ticks.
 fn visit_of(steps: [(Size, Temperature, Size)]) -> Visit {
-  var stall = Shower.new(1), now = 0
-  stall.admit(Guest { name: "Mabel", ideal: 28_00, tolerance: 1_50, stay: 600 })
-  for (drops, temperature, ticks) in steps {
-    for _ in 0..ticks {
-      now += 1
-      stall.run(Water { drops, temperature }, Water { drops: 0, temperature }, now)
-    }
-  }
-
-  stall.visit else panic("nobody is here")
+  var stall = stall_with(Guest { ..mabel, ideal: 28_00 }, pipe_length: 1)
+  for (drops, temperature, ticks) in steps { send(edit stall, drops, temperature, ticks) }
+  visit_in(stall)
 }
 
 fn grades(visit: Visit) -> List<(Int, Reaction)> {

@@ -1,8 +1,7 @@
 import ./bather { Bather, Guest }
 import ./roster { Booking, ShiftNumber }
-import ./shower { Shower, Valve }
-import ./testing/fixtures { run_to }
-import ./water { Water }
+import ./shower { Valve }
+import ./testing/fixtures { mabel, run_to, send, stall_with, visit_in }
 
 fn Shift.screen(self) -> Text {
   var frame = Frame.new((paint.columns, paint.rows))
@@ -174,12 +173,10 @@ test "no temperature is shown as a number during a shift" (number: ShiftNumber, 
 test "only the water's color and the bather's reaction tell two temperatures apart" {
   var looks = Map<Text, List<List<tui.Run>>>()
   for temperature in 14_00..=64_00 by 10 {
-    var shower = Shower.new(20)
-    shower.admit(Guest { name: "Mabel", ideal: 38_00, tolerance: 1_50, stay: 500 })
-    half = Water { drops: 250, temperature }
-    for now in 1..=151 { shower.run(half, half, now) }
+    var shower = stall_with(mabel, pipe_length: 20)
+    send(edit shower, 500, temperature, ticks: 151)
 
-    person = shower.visit?.bather else panic("nobody is here")
+    person = visit_in(shower).bather
     var frame = Frame.new(stall_size)
     plumbing_view.draw(edit frame, shower)
     bather_view.draw_bather(edit frame, person, 151)

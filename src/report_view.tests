@@ -2,10 +2,10 @@ import random
 import extra/tui { Color }
 import ./bather { Guest, Reaction }
 import ./roster { ShowerIndex }
-import ./shower { Sample, Shower, Valve, Visit }
-import ./testing/fixtures { booking, finish }
+import ./shower { Sample, Valve }
+import ./testing/fixtures { booking, finish, mabel, record_of, send, stall_with }
 import ./testing/read_back { ChartRow, Look, chart_bars, chart_rows, chart_signs }
-import ./water { Temperature, Water }
+import ./water { Temperature }
 
 // The report on a shift in which no valve was touched, with this bather chosen.
 fn report(number: ShiftNumber, name: Str, is_zoomed: Bool = false) -> Frame {
@@ -68,17 +68,14 @@ test "the longest heading fits, even with hundreds of yelps" (number: ShiftNumbe
   guest = guests.max_by(each => (each.name.size, each.tolerance % 50)) else panic("nobody came")
 
   // Every other portion is ice cold.
-  var stall = Shower.new(1)
-  stall.admit(guest)
+  var stall = stall_with(guest, pipe_length: 1)
   for tick in 1..=guest.stay {
-    temperature = if tick % 2 == 0 { guest.ideal } else { 0 }
-    stall.run(Water { drops: 1000, temperature }, Water { drops: 0, temperature }, tick)
+    send(edit stall, 1000, if tick % 2 == 0 { guest.ideal } else { 0 })
   }
 
-  visit = stall.see_out() else panic("they're still here")
-  expect visit.bather.yelps >= 100
-  expect tui.display_width(heading(Record { shower: 4, visit, ended_at: guest.stay }))
-    <= paint.columns - (chart_column + 1)
+  record = record_of(stall, shower: 4)
+  expect record.visit.bather.is_done() and record.visit.bather.yelps >= 100
+  expect tui.display_width(heading(record)) <= paint.columns - (chart_column + 1)
 }
 
 test "the summary adds up the shift" {
@@ -337,48 +334,42 @@ test "so does every chart of a shift in which the valves never rest" {
 // freezing and scalding share columns with each other, and with everything else.
 test "every yelp shows, however wildly the water swings" {
   (ideal, swing) = (each(33..=43) * 1_00, each(5_00, 9_00, 19_00))
-  var rng = random.new(ideal + swing), stall = Shower.new(1), temperature: Temperature = ideal
-  stall.admit(Guest { name: "Mabel", ideal, tolerance: 1_25, stay: 560 })
-  for tick in 1..=rng.between(260, 560) {
+  var rng = random.new(ideal + swing), temperature: Temperature = ideal
+  var stall = stall_with(Guest { ..mabel, ideal, tolerance: 1_25 }, pipe_length: 1)
+  for _ in 1..=rng.between(260, 560) {
     if rng.below(3) == 0 { temperature = ideal + rng.between(-swing, swing) }
-    stall.run(Water { drops: 1000, temperature }, Water { drops: 0, temperature }, tick)
+    send(edit stall, 1000, temperature)
   }
 
-  visit = stall.visit else panic("nobody is here")
-  expect visit.bather.yelps > 0
-  expect_true_felt_line(visit, is_zoomed: each(false, true))
+  record = record_of(stall)
+  expect record.visit.bather.yelps > 0
+  expect_true_felt_line(record, is_zoomed: each(false, true))
 }
 
 // The flow is about three portions a second, so a trickle comes and goes among the other reactions.
 // A tolerance of 4° leaves room for a mild complaint that's off a zoomed chart.
 test "no complaint is drawn in green, however briefly it's made" {
   (tolerance, swing) = (each(1_25, 2_00, 4_00), each(2_50, 4_50, 7_00))
-  var rng = random.new(each(1..=10)), stall = Shower.new(1)
-  stall.admit(Guest { name: "Mabel", ideal: 38_00, tolerance, stay: 560 })
-  for tick in 1..=rng.between(260, 560) {
-    temperature: Temperature = 38_00 + rng.between(-swing, swing)
+  var rng = random.new(each(1..=10))
+  var stall = stall_with(Guest { ..mabel, tolerance }, pipe_length: 1)
+  for _ in 1..=rng.between(260, 560) {
+    temperature: Temperature = mabel.ideal + rng.between(-swing, swing)
     drops = if rng.below(10) < 3 { 1000 } else { 0 }
-    stall.run(Water { drops, temperature }, Water { drops: 0, temperature }, tick)
+    send(edit stall, drops, temperature)
   }
 
-  visit = stall.visit else panic("nobody is here")
-  expect visit.samples.any(sample => sample.reaction is :trickle)
-  expect_true_felt_line(visit, is_zoomed: each(false, true))
+  record = record_of(stall)
+  expect record.visit.samples.any(sample => sample.reaction is :trickle)
+  expect_true_felt_line(record, is_zoomed: each(false, true))
 }
 
-fn expect_true_felt_line(visit: Visit, is_zoomed: Bool) {
+fn expect_true_felt_line(record: Record, is_zoomed: Bool) {
+  samples = record.visit.samples
   var frame = Frame.new(chart_view.size)
-  chart_view.draw(
-    edit frame,
-    Record { shower: 0, visit, ended_at: visit.samples.size },
-    [],
-    0,
-    is_zoomed,
-    :ansi256,
-  )
-  expect_every_yelp(frame, visit.samples)
-  expect_no_green_complaint(frame, visit.samples, is_zoomed)
-  expect_true_lines(frame, visit.samples, is_zoomed)
+  chart_view.draw(edit frame, record, [], 0, is_zoomed, :ansi256)
+  expect_every_yelp(frame, samples)
+  expect_no_green_complaint(frame, samples, is_zoomed)
+  expect_true_lines(frame, samples, is_zoomed)
 }
 
 test "a bather who was only ever cold has no contentment in their line" {

@@ -1,12 +1,6 @@
-const no_water = Water { drops: 0, temperature: 14_00 }
+import ./testing/fixtures { mabel, send, stall_with, visit_in }
 
-fn occupied(pipe_length: Size, stay: Size = 600) -> Shower {
-  var shower = Shower.new(pipe_length)
-  shower.admit(Guest { name: "Mabel", ideal: 38_00, tolerance: 1_50, stay })
-  shower
-}
-
-fn Shower.samples(self) -> List<Sample> { (@visit else panic("nobody is here")).samples }
+fn Shower.samples(self) -> List<Sample> { visit_in(self).samples }
 
 test "a valve turns by itself, and stops at each end" {
   var shower = Shower.new(5)
@@ -23,14 +17,12 @@ test "a valve turns by itself, and stops at each end" {
 
 test "an empty stall draws nothing" {
   expect Shower.new(5).open_valves() == Valves { hot: 0, cold: 0 }
-  expect occupied(5).open_valves() == first_valves
+  expect stall_with(mabel, pipe_length: 5).open_valves() == first_valves
 }
 
 test "a bather yelps at scalding water only once it has come down the pipe" {
-  var shower = occupied(20)
-  for now in 1..=42 {
-    shower.run(Water { drops: 500, temperature: 60_00 }, no_water, now)
-  }
+  var shower = stall_with(mabel, pipe_length: 20)
+  send(edit shower, 500, 60_00, ticks: 42)
 
   // At half a portion a tick, the standing water takes 40 ticks, and the next portion two more.
   expect shower.delay() == 40
@@ -39,19 +31,19 @@ test "a bather yelps at scalding water only once it has come down the pipe" {
 }
 
 test "with no flow, nothing arrives" {
-  var shower = occupied(20)
-  shower.run(no_water, no_water, 1)
+  var shower = stall_with(mabel, pipe_length: 20)
+  send(edit shower, 0, 14_00)
   expect shower.delay() is none
   expect shower.samples()
     == [Sample { valves: first_valves, sent: none, felt: none, reaction: :dry }]
 }
 
 test "a visit ends on time, with a sample of the valves for each tick" {
-  var shower = occupied(20, stay: 3)
-  for now in 1..=3 {
+  var shower = stall_with(Guest { ..mabel, stay: 3 }, pipe_length: 20)
+  for _ in 1..=3 {
     expect shower.see_out() is none
     shower.turn(:hot, 1)
-    shower.run(no_water, no_water, now)
+    send(edit shower, 0, 14_00)
   }
 
   visit = shower.see_out() else panic("the visit isn't over")
@@ -60,11 +52,11 @@ test "a visit ends on time, with a sample of the valves for each tick" {
 }
 
 test "the last turn is tracked until the bather feels all of it" {
-  var shower = occupied(20)
-  shower.run(Water { drops: 300, temperature: 14_00 }, no_water, 1)
+  var shower = stall_with(mabel, pipe_length: 20)
+  send(edit shower, 300, 14_00)
   shower.turn(:hot, 1)
-  for now in 2..60 {
-    shower.run(Water { drops: 500, temperature: 60_00 }, no_water, now)
+  for _ in 2..60 {
+    send(edit shower, 500, 60_00)
     expect (shower.portions_until_turn == 0)
       == (shower.samples().last()?.felt?.temperature == 60_00)
   }
@@ -73,28 +65,20 @@ test "the last turn is tracked until the bather feels all of it" {
 }
 
 test "pushing a valve against its stop isn't a turn" {
-  var shower = occupied(1)
+  var shower = stall_with(mabel, pipe_length: 1)
   shower.turn(:hot, 12)
-  shower.run(Water { drops: 3000, temperature: 60_00 }, no_water, 1)
+  send(edit shower, 3000, 60_00)
   shower.turn(:hot, 1)
   expect shower.portions_until_turn == 0
-}
-
-// Sends this many drops in each tick, at just the temperature that the pipe was standing at.
-fn Shower.send(edit self, drops: Size, ticks: Size) {
-  for now in 1..=ticks {
-    @run(Water { drops, temperature: standing_temperature }, no_water, now)
-  }
 }
 
 // 300 drops a tick is three portions a second.
 test "after two seconds of any steady flow, a bather changes their mind once at most, and rightly" {
   flow = each(0..=400)
   (first_flow, first_ticks) = each((0, 0), (0, 33), (210, 57), (299, 100), (301, 7), (4500, 41))
-  var shower = Shower.new(20)
-  shower.admit(Guest { name: "Mabel", ideal: standing_temperature, tolerance: 1_50, stay: 600 })
-  shower.send(first_flow, first_ticks)
-  shower.send(flow, 500)
+  var shower = stall_with(Guest { ..mabel, ideal: standing_temperature }, pipe_length: 20)
+  send(edit shower, first_flow, standing_temperature, first_ticks)
+  send(edit shower, flow, standing_temperature, ticks: 500)
 
   // A dry bather doesn't say what they think of the flow.
   var opinions = shower.samples()[first_ticks + 19..]

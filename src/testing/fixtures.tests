@@ -1,8 +1,38 @@
-// Builds the guests and shifts that tests start from.
+// Builds the guests, stalls and shifts that tests start from.
 import /src/bather { Guest }
 import /src/roster { Booking, ShowerIndex }
-import /src/shift { Shift }
-import /src/water { Temperature }
+import /src/shift { Record, Shift }
+import /src/shower { Shower, Visit }
+import /src/water { Drops, Temperature, Water }
+
+// A stall by itself.
+
+pub const mabel = Guest { name: "Mabel", ideal: 38_00, tolerance: 1_50, stay: 600 }
+
+// The guest has just stepped in, and the pipe is full of standing water.
+pub fn stall_with(guest: Guest, pipe_length: Size) -> Shower {
+  var stall = Shower.new(pipe_length)
+  stall.admit(guest)
+  stall
+}
+
+// Sends this water in each of some ticks, wherever the valves stand. The visit began at tick 1.
+pub fn send(edit stall: Shower, drops: Drops, temperature: Temperature, ticks: Size = 1) {
+  for _ in 0..ticks {
+    now = visit_in(stall).samples.size + 1
+    stall.run(Water { drops, temperature }, Water { drops: 0, temperature }, now)
+  }
+}
+
+pub fn visit_in(stall: Shower) -> read Visit { stall.visit else panic("nobody is here") }
+
+// The visit so far, as if it had just ended.
+pub fn record_of(stall: Shower, shower: ShowerIndex = 0) -> Record {
+  visit = visit_in(stall)
+  Record { shower, visit, ended_at: visit.samples.size }
+}
+
+// A whole shift.
 
 // The guest is content within 10° of their ideal, so by default they hardly ever complain.
 pub fn booking(
