@@ -1,7 +1,6 @@
 import ./bather { Bather, Guest }
 import ./roster { Booking, ShiftNumber }
-import ./shower { Valve }
-import ./testing/fixtures { mabel, run_to, send, stall_with, visit_in }
+import ./testing/fixtures { Turn, apply, mabel, run_to, send, stall_with, visit_in }
 
 fn Shift.screen(self) -> Text {
   var frame = Frame.new((paint.columns, paint.rows))
@@ -108,15 +107,13 @@ fn Shift.is_worth_drawing(self, booked: [Booking]) -> Bool {
 }
 
 // Turning valves makes some bathers leave early.
-data Turn { shower: ShowerIndex, valve: Valve, notches: i8 }
-
 test "every guest is announced for just the ten seconds before they arrive, and hides nobody" (
   number: ShiftNumber,
   turns: List<Turn>,
 ) {
   booked = roster.bookings(number)
   var shift = Shift.new(booked)
-  for turn in turns { shift.turn(turn.shower, turn.valve, turn.notches) }
+  for turn in turns { apply(edit shift, turn) }
   while not shift.is_over() {
     if shift.is_worth_drawing(booked) {
       screen = shift.screen()
@@ -158,7 +155,7 @@ fn bare_figures(screen: Str) -> List<Text> {
 
 test "no temperature is shown as a number during a shift" (number: ShiftNumber, turns: List<Turn>) {
   var shift = Shift.new(roster.bookings(number))
-  for turn in turns { shift.turn(turn.shower, turn.valve, turn.notches) }
+  for turn in turns { apply(edit shift, turn) }
   while not shift.is_over() {
     screen = shift.screen()
     expect not screen.contains("°")

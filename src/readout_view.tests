@@ -2,14 +2,15 @@ import random
 import ./report_view
 import ./roster { ShiftNumber }
 import ./shower { Valve }
+import ./testing/fixtures { Turn, random_turn }
 import ./testing/read_back
-import ./testing/witness { Turn, Witness }
+import ./testing/witness { Witness }
 
 const reaction_words = ["dry", "a trickle", "freezing", "chilly", "content", "too warm", "scalded"]
 
 // Reads back every tick's readout, and each chart's strip and marks, and compares them with what a
 // witness saw. Returns the readouts of the complaints.
-fn expect_true_report(number: ShiftNumber, turns: [Turn]) -> List<Text> {
+fn expect_true_report(number: ShiftNumber, turns: [(Turn, Size)]) -> List<Text> {
   seen = Witness.watching(number, turns)
   var read_out = List<Text>()
   expect seen.stays.size == 12
@@ -40,14 +41,9 @@ fn expect_true_report(number: ShiftNumber, turns: [Turn]) -> List<Text> {
 }
 
 // Each turn is up to `reach` notches either way, after one of the first 2,000 ticks.
-fn random_turns(seed: Int, count: Size, reach: Int) -> List<Turn> {
+fn random_turns(seed: Int, count: Size, reach: Int) -> List<(Turn, Size)> {
   var rng = random.new(seed)
-  List.filled_by(count, _ => Turn {
-    shower: rng.below(5),
-    valve: Valve.all[rng.below(2)],
-    notches: i8(rng.between(-reach, reach)),
-    after_tick: rng.below(2000),
-  })
+  List.filled_by(count, _ => (random_turn(edit rng, reach), rng.below(2000)))
 }
 
 type Reach = Int where 1 <= it <= 12
@@ -75,15 +71,13 @@ test "so it does with every kind of cause, and with valves that never rest or ar
 }
 
 test "the longest causes fit, with a turn at every stall in every tick" {
-  var turns = List<Turn>()
+  var turns = List<(Turn, Size)>()
   for shower in 0..5 {
-    for valve in Valve.all {
-      turns.push(Turn { shower, valve, notches: 12, after_tick: 0 })
-    }
+    for valve in Valve.all { turns.push((Turn { shower, valve, notches: 12 }, 0)) }
 
     for after_tick in 0..2000 {
       notches: i8 = if after_tick % 2 == 0 { 1 } else { -1 }
-      turns.push(Turn { shower, valve: :hot, notches, after_tick })
+      turns.push((Turn { shower, valve: :hot, notches }, after_tick))
     }
   }
 

@@ -1,9 +1,10 @@
 import random
 import extra/tui { Color }
 import ./bather { Guest, Reaction }
-import ./roster { ShowerIndex }
-import ./shower { Sample, Valve }
-import ./testing/fixtures { booking, finish, mabel, record_of, send, stall_with }
+import ./shower { Sample }
+import ./testing/fixtures {
+  Move, booking, finish, mabel, play, random_turn, record_of, send, stall_with,
+}
 import ./testing/read_back { ChartRow, Look, chart_bars, chart_rows, chart_signs }
 import ./water { Temperature }
 
@@ -249,15 +250,9 @@ fn expect_true_band(rows: [ChartRow], ideal: Int, tolerance: Int) {
   }
 }
 
-data Turn { shower: ShowerIndex, valve: Valve, notches: i8, ticks_after: u8 }
-
-fn expect_true_charts(number: ShiftNumber, turns: [Turn]) {
+fn expect_true_charts(number: ShiftNumber, moves: [Move]) {
   var shift = Shift.new(roster.bookings(number))
-  for turn in turns {
-    shift.turn(turn.shower, turn.valve, turn.notches)
-    for _ in 0..turn.ticks_after { shift.tick() }
-  }
-
+  play(edit shift, moves)
   finish(edit shift)
   expect shift.records.size == 12
   for chosen, record in shift.records {
@@ -313,21 +308,15 @@ fn expect_same_outside_rows(frame: Frame, zoomed: Frame, has_arrows: Bool) {
 
 test "every chart shows what its bather was sent, felt and wanted, and where the valves stood" (
   number: ShiftNumber,
-  turns: List<Turn>,
+  moves: List<Move>,
 ) {
-  expect_true_charts(number, turns)
+  expect_true_charts(number, moves)
 }
 
 test "so does every chart of a shift in which the valves never rest" {
   var rng = random.new(each(1..=3))
-  turns = List.filled_by(1000, _ => Turn {
-    shower: rng.below(5),
-    valve: Valve.all[rng.below(2)],
-    notches: i8(rng.between(-4, 4)),
-    ticks_after: 2,
-  })
-
-  expect_true_charts(7, turns)
+  moves = List.filled_by(1000, _ => Move { turn: random_turn(edit rng, reach: 4), ticks: 2 })
+  expect_true_charts(7, moves)
 }
 
 // A portion lands in each tick, and often at a quite different temperature from the last. So

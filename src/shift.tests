@@ -1,5 +1,5 @@
 import ./roster { ShiftNumber }
-import ./testing/fixtures { booking, run_to }
+import ./testing/fixtures { Move, booking, play, run_to }
 import ./water { drops_per_portion }
 
 fn Shift.delay(self, shower: ShowerIndex) -> Size {
@@ -69,18 +69,13 @@ test "a turn isn't felt until the water ahead of it has run out" (valve: Valve, 
   }
 }
 
-data Turn { shower: ShowerIndex, valve: Valve, notches: i8, ticks_after: u8 }
-
 test "however the valves are turned, the shift ends with a record of every guest" (
   number: ShiftNumber,
-  turns: List<Turn>,
+  moves: List<Move>,
 ) {
   bookings = roster.bookings(number)
   var shift = Shift.new(bookings)
-  for turn in turns {
-    shift.turn(turn.shower, turn.valve, turn.notches)
-    if not shift.is_over() { run_to(edit shift, shift.now + turn.ticks_after) }
-  }
+  play(edit shift, moves)
 
   last_tick = bookings.map(each => each.due + each.guest.stay).max() else panic("nobody came")
   run_to(edit shift, last_tick)

@@ -1,7 +1,8 @@
 // Every number that's shown during a shift is accounted for, so none of them is a temperature.
 import /src/roster
 import /src/shift { Shift }
-import /src/testing/driver { Game, Move }
+import /src/testing/driver { Game }
+import /src/testing/fixtures { Move, Turn }
 import /src/testing/read_back
 
 // Each run of digits, in reading order. So "4.2s" has two.
@@ -60,6 +61,8 @@ fn expect_true_figures(edit game: Game) {
   }
 }
 
+const idle = Move { turn: Turn { shower: 0, valve: :hot, notches: 0 }, ticks: 37 }
+
 test "every figure during a shift or a pause is accounted for" (
   number: roster.ShiftNumber,
   moves: List<Move>,
@@ -72,7 +75,7 @@ test "every figure during a shift or a pause is accounted for" (
     game.type_keys(" ")
 
     // Once the moves have run out, the shift plays on to its end.
-    game.make(moves.get(made) else Move { shower: 0, push: :more_hot, notches: 0, ticks: 37 })
+    game.make(moves.get(made) else idle)
     made += 1
   }
 }

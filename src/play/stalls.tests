@@ -4,7 +4,8 @@ import extra/tui
 import /src/bather { Bather, Reaction }
 import /src/paint
 import /src/roster
-import /src/testing/driver { Game, Move, Push }
+import /src/testing/driver { Game }
+import /src/testing/fixtures { Move, Turn, random_turn }
 import /src/testing/read_back
 
 test "a guest is announced, complains of old water, and storms out if nobody helps" {
@@ -45,9 +46,10 @@ test "a stall shows its delay once it's in use, or just ages if that's very long
 
 test "hot water shows at the valves' end of the pipe, while the spray is still cold" {
   var game = Game.new()
-  game.make(Move { shower: 0, push: :less_hot, notches: 12, ticks: 150 })
-  game.make(Move { shower: 0, push: :less_cold, notches: 12, ticks: 0 })
-  game.make(Move { shower: 0, push: :more_hot, notches: 12, ticks: 20 })
+  game.type_keys("s".repeat(12))
+  game.run_to(150)
+  game.type_keys("d".repeat(12) + "w".repeat(12))
+  game.run_to(170)
 
   (blue, red) = (tui.Color.numbered(27), tui.Color.numbered(196))
   stall = read_back.stalls(game.frame())[0]
@@ -152,12 +154,8 @@ test "the stalls are true to the water through a shift with every remark and col
       for drop in stall.spray() { colors.add("{drop.style.color}") }
     }
 
-    game.make(Move {
-      shower: rng.below(3),
-      push: Push.all[rng.below(4)],
-      notches: rng.below(7),
-      ticks: 5,
-    })
+    turn = Turn { ..random_turn(edit rng, reach: 6), shower: rng.below(3) }
+    game.make(Move { turn, ticks: 5 })
   }
 
   expect remarks.size == 21 and colors.size == 8

@@ -3,10 +3,10 @@ import extra/term_ui as ui
 import extra/tui { Frame }
 import /src/app { App }
 import /src/bather { Bather, Reaction }
-import /src/mains { Notch }
 import /src/paint
 import /src/roster { ShiftNumber, ShowerIndex }
 import /src/view
+import ./fixtures { Move, Turn }
 import ./read_back
 
 pub const up = "\x1b[A"
@@ -86,18 +86,12 @@ pub fn Game.finish_on_clock(edit self) {
   @wait(1)
 }
 
-// Pushes one of the chosen shower's valves by some notches, and then lets some ticks go by.
-pub data Move { shower: ShowerIndex, push: Push, notches: Notch, ticks: u8 }
-
-pub table Push | key: Str {
-  more_hot     | "w"
-  less_hot     | "s"
-  more_cold    | "e"
-  less_cold    | "d"
-}
-
+// Makes the move by the keys, with a press for each notch. Its ticks aren't drawn.
 pub fn Game.make(edit self, move: Move) {
-  @type_keys("{move.shower + 1}" + move.push.key.repeat(move.notches))
+  Turn { shower, valve, notches } = move.turn
+  (opening, closing) = if valve is :hot { ("w", "s") } else { ("e", "d") }
+  key = if notches > 0 { opening } else { closing }
+  @type_keys("{shower + 1}" + key.repeat(Int(notches).abs()))
   for _ in 0..move.ticks {
     if @app.screen is :working { @app.tick() }
   }

@@ -1,8 +1,9 @@
 // Builds the guests, stalls and shifts that tests start from.
+import random
 import /src/bather { Guest }
 import /src/roster { Booking, ShowerIndex }
 import /src/shift { Record, Shift }
-import /src/shower { Shower, Visit }
+import /src/shower { Shower, Valve, Visit }
 import /src/water { Drops, Temperature, Water }
 
 // A stall by itself.
@@ -43,6 +44,30 @@ pub fn booking(
   ideal: Temperature = 35_00,
 ) -> Booking {
   Booking { guest: Guest { name, ideal, tolerance: 10_00, stay }, shower, due }
+}
+
+// Opens a valve by some notches, or closes it if that's negative. It may be pushed past its stop.
+pub data Turn { shower: ShowerIndex, valve: Valve, notches: i8 }
+
+// A turn, and then this many ticks go by.
+pub data Move { turn: Turn, ticks: u8 }
+
+// Up to `reach` notches either way, at any valve.
+pub fn random_turn(edit rng: random.Rng, reach: Int) -> Turn {
+  Turn {
+    shower: rng.below(5),
+    valve: Valve.all[rng.below(2)],
+    notches: i8(rng.between(-reach, reach)),
+  }
+}
+
+pub fn apply(edit shift: Shift, turn: Turn) { shift.turn(turn.shower, turn.valve, turn.notches) }
+
+pub fn play(edit shift: Shift, moves: [Move]) {
+  for move in moves {
+    apply(edit shift, move.turn)
+    run_to(edit shift, shift.now + move.ticks)
+  }
 }
 
 // Runs to the end of this tick.

@@ -3,9 +3,8 @@
 import /src/bather { Guest }
 import /src/roster { ShiftNumber, ShowerIndex }
 import /src/shift { Shift }
-import /src/shower { Valve }
-
-pub data Turn { shower: ShowerIndex, valve: Valve, notches: i8, after_tick: Size }
+import /src/shower
+import ./fixtures { Turn }
 
 // A stall in one tick. `drops` is all that have entered its pipe by the end of the tick, and
 // `landed` is the last portion that came out in it, if any.
@@ -26,12 +25,13 @@ pub type Witness {
   noted: List<Noted> = [],
 }
 
-pub fn Witness.watching(number: ShiftNumber, turns: [Turn]) -> Witness {
+// Each turn comes with the tick that it's made after.
+pub fn Witness.watching(number: ShiftNumber, turns: [(Turn, Size)]) -> Witness {
   bookings = roster.bookings(number)
   var witness = Witness { shift: Shift.new(bookings), seen: List.filled(5, [Seen {}]) }
   while not witness.shift.is_over() {
     now = witness.shift.now
-    witness.play(turns.filter(turn => turn.after_tick == now))
+    witness.play(turns.filter_map(((turn, after)) => if after == now { turn } else { none }))
   }
 
   witness
@@ -42,7 +42,7 @@ fn valves_of(stall: shower.Shower) -> Text { "H{stall.valves.hot} C{stall.valves
 // Makes these turns, and then watches a tick.
 fn Witness.play(edit self, turns: [Turn]) {
   stalls = copy @shift.showers
-  for turn in turns { @shift.turn(turn.shower, turn.valve, turn.notches) }
+  for turn in turns { fixtures.apply(edit @shift, turn) }
   @shift.tick()
 
   tick = @shift.now
