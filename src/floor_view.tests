@@ -1,26 +1,17 @@
 import ./bather { Bather, Guest }
 import ./roster { Booking, ShiftNumber }
 import ./testing/fixtures { Turn, apply, mabel, run_to, send, stall_with, visit_in }
+import ./testing/read_back
 
-fn Shift.screen(self) -> Text {
+fn Shift.frame(self) -> Frame {
   var frame = Frame.new((paint.columns, paint.rows))
   draw(edit frame, self, 0)
-  frame.text()
+  frame
 }
 
-fn Shift.stall(self, at: ShowerIndex) -> List<Text> { stall_of(@screen(), at) }
+fn Shift.screen(self) -> Text { @frame().text() }
 
-// What a stall shows below its shower head, leaving out the blank lines.
-fn stall_of(screen: Str, at: ShowerIndex) -> List<Text> {
-  var lines = List<Text>()
-  for line in screen.lines()[stall_row + plumbing_view.head_row + 1..paint.rows - 1] {
-    var part = ""
-    for char in line.pad_end(80).char_list()[at * 16..at * 16 + 16] { part.push_char(char) }
-    if not part.is_blank() { lines.push(part.trim()) }
-  }
-
-  lines
-}
+fn Shift.stall(self, at: ShowerIndex) -> List<Text> { read_back.stalls(@frame())[at].lower_lines() }
 
 test "a guest is announced below the bather who's still in their stall" {
   var shift = Shift.new(roster.bookings(19))
@@ -116,13 +107,14 @@ test "every guest is announced for just the ten seconds before they arrive, and 
   for turn in turns { apply(edit shift, turn) }
   while not shift.is_over() {
     if shift.is_worth_drawing(booked) {
-      screen = shift.screen()
+      frame = shift.frame()
+      (screen, stalls) = (frame.text(), read_back.stalls(frame))
       for booking in booked {
         to_go = booking.due - shift.now
         if to_go > 100 {
           expect not screen.contains(booking.guest.name)
         } else if to_go > 0 {
-          expect announces(stall_of(screen, booking.shower), booking, shift.now)
+          expect announces(stalls[booking.shower].lower_lines(), booking, shift.now)
         } else {
           expect not screen.contains("Next: {booking.guest.name}")
         }
@@ -130,7 +122,7 @@ test "every guest is announced for just the ten seconds before they arrive, and 
 
       for at, shower in shift.showers {
         visit = shower.visit else continue
-        expect shows_whole(stall_of(screen, at), visit.bather, shift.now)
+        expect shows_whole(stalls[at].lower_lines(), visit.bather, shift.now)
       }
     }
 

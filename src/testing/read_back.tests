@@ -159,3 +159,8 @@ pub fn Stall.speech(self) -> List<Run> { @rows[head_row + 6].filter(cell => cell
 pub fn Stall.text(self) -> Text {
   @rows.map(cells => cells.map(cell => cell.text).join("")).join("\n")
 }
+
+// What's below the shower head, with each line trimmed and the blank ones left out.
+pub fn Stall.lower_lines(self) -> List<Text> {
+  @text().lines()[head_row + 1..].filter(line => not line.is_blank()).map(line => "{line.trim()}")
+}
