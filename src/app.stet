@@ -1,17 +1,10 @@
 // The state of the interface, and what each key does to it.
 import extra/tui { Key }
-import ./complaints
+import ./report { Report }
 import ./roster { ShiftNumber, ShowerIndex, max_shift_number, shower_count }
 import ./shift { Shift }
-import ./water { ticks_per_second }
 
-// The cursor is a tick of the chosen bather's visit, counted from 0.
-pub type Screen =
-  | title
-  | working
-  | paused
-  | asking_to_quit
-  | report(chosen: Size, cursor: Size, is_zoomed: Bool)
+pub type Screen = title | working | paused | asking_to_quit | report(Report)
 
 pub type App {
   pub readonly number: ShiftNumber,
@@ -19,8 +12,6 @@ pub type App {
   pub readonly screen: Screen,
   pub readonly selected: ShowerIndex = 0,
   pub readonly has_quit: Bool = false,
-  // The report has only just come up, and no key can leave it yet.
-  pub readonly is_report_held: Bool = false,
 }
 
 pub fn App.new(number: ShiftNumber, screen: Screen = :title) -> App {
@@ -33,19 +24,18 @@ pub fn App.tick(edit self) {
   // The report comes up just when the shift is over, and is zoomed out and held.
   claim @shift == (old @shift).ticked()
   claim if @shift.is_over() {
-    @screen is :report(0, _, false) and @is_report_held
+    @screen is :report(report) and report.chosen == 0 and not report.is_zoomed and report.is_held
   } else {
     @screen is :working
   }
 
   @shift.tick()
-  if @shift.is_over() {
-    @open_chart(0, is_zoomed: false)
-    @is_report_held = true
-  }
+  if @shift.is_over() { @screen = :report(Report.new(@shift.records)) }
 }
 
-pub fn App.release_report(edit self) { @is_report_held = false }
+pub fn App.release_report(edit self) {
+  if edit @screen is :report(report) { report.is_held = false }
+}
 
 pub fn App.pause(edit self) {
   require @screen is :working
@@ -58,45 +48,46 @@ pub fn App.pause(edit self) {
 pub fn App.press(edit self, key: Key) {
   // Until the report, no key touches the water or a bather, or cuts the shift short. Unless the
   // clock is running, none turns a valve either.
-  claim if old @screen is not :report(_, _, _) {
-    @shift.is_same_moment(old @shift) and @screen is not :report(_, _, _)
+  claim if old @screen is not :report(_) {
+    @shift.is_same_moment(old @shift) and @screen is not :report(_)
   }
 
   claim if old @screen is :title | :paused | :asking_to_quit { @shift == old @shift }
 
   // The report's records stay as they are, until N or R starts another shift.
-  claim if old @screen is :report(_, _, _) and key is not :char('n' | 'N' | 'r' | 'R') {
-    @shift == old @shift and @screen is :report(_, _, _)
+  claim if old @screen is :report(_) and key is not :char('n' | 'N' | 'r' | 'R') {
+    @shift == old @shift and @screen is :report(_)
   }
 
   // No key loses a report that's held, or ends the hold. R, N and Q then change nothing at all.
-  claim if old @screen is :report(_, _, _) and old @is_report_held {
-    @screen is :report(_, _, _)
+  claim if old @screen is :report(before) and before.is_held {
+    @screen is :report(after)
       and @shift == old @shift
       and @has_quit == old @has_quit
-      and @is_report_held
+      and after.is_held
       and if key is :char('n' | 'N' | 'r' | 'R' | 'q' | 'Q') { self == old self }
   }
 
   // Once it's released, no key holds it again, and those three leave it.
-  claim if old @screen is :report(_, _, _) and not old @is_report_held {
-    not @is_report_held
+  claim if old @screen is :report(before) and not before.is_held {
+    (if @screen is :report(after) { not after.is_held })
       and (if key is :char('n' | 'N' | 'r' | 'R') { @screen is :working and @shift.now == 0 })
       and if key is :char('q' | 'Q') { @has_quit }
   }
 
   // Z switches the report's zoom, and changes nothing else there or on any other screen.
   claim if key is :char('z' | 'Z') {
-    if old @screen is :report(chosen, cursor, is_zoomed) {
-      self == App { ..old self, screen: :report(chosen, cursor, not is_zoomed) }
+    if old @screen is :report(before) {
+      self
+        == App { ..old self, screen: :report(Report { ..before, is_zoomed: not before.is_zoomed }) }
     } else {
       self == old self
     }
   }
 
   // Any other key leaves the zoom as it is, for as long as the report is up.
-  claim if old @screen is :report(_, _, before) and @screen is :report(_, _, after) {
-    key is :char('z' | 'Z') or after == before
+  claim if old @screen is :report(before) and @screen is :report(after) {
+    key is :char('z' | 'Z') or after.is_zoomed == before.is_zoomed
   }
 
   // No one key throws a shift away.
@@ -118,7 +109,7 @@ pub fn App.press(edit self, key: Key) {
   match @screen {
     :working => @press_at_work(lower)
     :title | :paused | :asking_to_quit => @press_while_waiting(lower)
-    :report(chosen, cursor, is_zoomed) => @press_in_report(lower, chosen, cursor, is_zoomed)
+    :report(report) => @press_in_report(lower, report)
   }
 }
 
@@ -161,29 +152,16 @@ fn App.press_while_waiting(edit self, key: Key) {
 }
 
 // No key for the valves leaves the report, since the shift can end as one is pressed.
-fn App.press_in_report(edit self, key: Key, chosen: Size, cursor: Size, is_zoomed: Bool) {
-  visit = @shift.records[chosen].visit
+fn App.press_in_report(edit self, key: Key, take report: Report) {
   match key {
-    :up => @open_chart((chosen - 1).floor_mod(@shift.records.size), is_zoomed)
-    :down => @open_chart((chosen + 1) % @shift.records.size, is_zoomed)
-    :left => @screen = :report(chosen, max(cursor - ticks_per_second, 0), is_zoomed)
-    :right =>
-      @screen = :report(chosen, min(cursor + ticks_per_second, visit.samples.size - 1), is_zoomed)
-    :char(',') =>
-      @screen = :report(chosen, complaints.last_before(visit, cursor) else cursor, is_zoomed)
-    :char('.') =>
-      @screen = :report(chosen, complaints.first_from(visit, cursor + 1) else cursor, is_zoomed)
-    :char('z') => @screen = :report(chosen, cursor, not is_zoomed)
     // R is next to E and Q is next to W, so these wait until the player has seen the report.
-    :char('n' | 'r' | 'q') if @is_report_held => {}
+    :char('n' | 'r' | 'q') if report.is_held => {}
     :char('n') => self = App.new(@number % max_shift_number + 1, :working)
     :char('r') => self = App.new(@number, :working)
     :char('q') => @has_quit = true
-    else => {}
+    else => {
+      report.press(key, @shift.records)
+      @screen = :report(report)
+    }
   }
-}
-
-fn App.open_chart(edit self, chosen: Size, is_zoomed: Bool) {
-  cursor = complaints.first_from(@shift.records[chosen].visit, 0) else 0
-  @screen = :report(chosen, cursor, is_zoomed)
 }

@@ -1,4 +1,5 @@
 import random
+import ./report { Report }
 import ./report_view
 import ./roster { ShiftNumber }
 import ./shower { Valve }
@@ -30,7 +31,7 @@ fn expect_true_report(number: ShiftNumber, turns: [(Turn, Size)]) -> List<Text> 
 
     for cursor in [0, 100 + 13 * chosen, stay.last - stay.first] {
       var screen = Frame.new((80, 24))
-      report_view.draw(edit screen, number, seen.shift, chosen, cursor, false, :ansi256)
+      report_view.draw(edit screen, number, seen.shift, Report { chosen, cursor }, :ansi256)
       marks = read_back.chart_marks(screen)
       expect (some(marks.cursor), marks.sending) == seen.marks(stay, stay.first + cursor)
       expect read_back.chart_signs(screen) == seen.signs(stay)

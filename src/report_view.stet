@@ -7,6 +7,7 @@ import ./changes
 import ./chart_view
 import ./paint { degrees }
 import ./readout_view
+import ./report { Report }
 import ./roster { ShiftNumber }
 import ./shift { Record, Shift }
 
@@ -41,30 +42,28 @@ pub fn draw(
   edit frame: Frame,
   number: ShiftNumber,
   shift: Shift,
-  chosen: Size,
-  cursor: Size,
-  is_zoomed: Bool,
+  report: Report,
   palette: ColorSupport,
 ) {
   draw_summary(edit frame, number, shift)
   for at, record in shift.records {
-    style = if at == chosen { paint.chosen } else { paint.plain }
-    frame.put(1, list_row + at, list_entry(record.visit.bather, at == chosen), style)
+    style = if at == report.chosen { paint.chosen } else { paint.plain }
+    frame.put(1, list_row + at, list_entry(record.visit.bather, at == report.chosen), style)
   }
 
-  record = shift.records[chosen]
-  has_arrows = chart_view.has_yelp_off_chart(record.visit, is_zoomed)
+  record = shift.records[report.chosen]
+  has_arrows = chart_view.has_yelp_off_chart(record.visit, report.is_zoomed)
   chart_view.draw_legend(edit frame, 1, legend_row, has_arrows, palette)
   for row in heading_row..readout_row { frame.put(chart_column - 1, row, "┃", paint.faint) }
 
   frame.put(chart_column + 1, heading_row, heading(record), paint.strong)
   during = changes.during(shift.records, record.began_at(), record.ended_at)
   var chart = Frame.new(chart_view.size)
-  chart_view.draw(edit chart, record, during, cursor, is_zoomed, palette)
+  chart_view.draw(edit chart, record, during, report.cursor, report.is_zoomed, palette)
   frame.put_frame(chart_column, heading_row + 1, chart)
 
   var readout = Frame.new(readout_view.size)
-  readout_view.draw(edit readout, shift, record, cursor)
+  readout_view.draw(edit readout, shift, record, report.cursor)
   frame.put_frame(0, readout_row, readout)
 
   paint.put_keys(edit frame, 1, paint.rows - 1, keys, gap: 2)

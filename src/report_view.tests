@@ -13,18 +13,12 @@ fn report(number: ShiftNumber, name: Str, is_zoomed: Bool = false) -> Frame {
   var shift = Shift.new(roster.bookings(number))
   finish(edit shift)
   chosen = shift.records.find_where(record => record.visit.bather.guest.name == name)
-  drawn(number, shift, chosen else panic("{name} didn't come"), is_zoomed: is_zoomed)
+  drawn(number, shift, Report { chosen: chosen else panic("{name} didn't come"), is_zoomed })
 }
 
-fn drawn(
-  number: ShiftNumber,
-  shift: Shift,
-  chosen: Size,
-  cursor: Size = 0,
-  is_zoomed: Bool = false,
-) -> Frame {
+fn drawn(number: ShiftNumber, shift: Shift, state: Report) -> Frame {
   var frame = Frame.new((paint.columns, paint.rows))
-  draw(edit frame, number, shift, chosen, cursor, is_zoomed, :ansi256)
+  draw(edit frame, number, shift, state, :ansi256)
   frame
 }
 
@@ -104,7 +98,7 @@ fn report_on_tips(cents: Size) -> List<Text> {
     booking(1, 1, 80 + 1000 - cents, "Otto", ideal: 0),
   ])
   finish(edit shift)
-  drawn(1, shift, 0).text().lines().map(line => "{line.trim()}")
+  drawn(1, shift, Report {}).text().lines().map(line => "{line.trim()}")
 }
 
 test "the rank goes by the share of the possible tips, even those of a bather who stormed out" {
@@ -260,7 +254,7 @@ fn expect_true_charts(number: ShiftNumber, moves: [Move]) {
 
     // Wherever the marks are, they hide nothing.
     cursor = (samples.size - 1) * chosen / 11
-    frame = drawn(number, shift, chosen, cursor)
+    frame = drawn(number, shift, Report { chosen, cursor })
     expect frame.text().contains("{guest.name} wanted") and frame.text().contains("> {guest.name}")
     expect frame.text().contains("shower {record.shower + 1}, {record.visit.bather.yelps} yelp")
     expect_every_yelp(frame, samples)
@@ -271,7 +265,7 @@ fn expect_true_charts(number: ShiftNumber, moves: [Move]) {
     expect_true_times(frame, samples.size)
     expect_true_band(chart_rows(frame), guest.ideal, guest.tolerance)
 
-    zoomed = drawn(number, shift, chosen, cursor, is_zoomed: true)
+    zoomed = drawn(number, shift, Report { chosen, cursor, is_zoomed: true })
     expect chart_rows(zoomed).map(row => row.degrees)
       == List.filled_by(11, row => guest.ideal / 100 - 5 + row)
     expect_every_yelp(zoomed, samples)

@@ -29,7 +29,9 @@ pub fn show(edit app: App, palette: ColorSupport) {
   })
 
   // This timer runs at any size, since one that missed a frame would start again.
-  if app.is_report_held and ui.after("hold", report_hold) { app.release_report() }
+  if app.screen is :report(report) and report.is_held and ui.after("hold", report_hold) {
+    app.release_report()
+  }
 }
 
 fn show_game(edit app: App, palette: ColorSupport) {
@@ -57,8 +59,7 @@ fn draw(edit frame: Frame, app: App, palette: ColorSupport) {
     :paused => draw_waiting(edit page, app, "Paused.", [("Space", "carry on"), ("Q", "quit")])
     :asking_to_quit =>
       draw_waiting(edit page, app, "Leave the shift?", [("Y", "leave"), ("Space", "carry on")])
-    :report(chosen, cursor, is_zoomed) =>
-      report_view.draw(edit page, app.number, app.shift, chosen, cursor, is_zoomed, palette)
+    :report(report) => report_view.draw(edit page, app.number, app.shift, report, palette)
   }
 
   // Just after a resize, the frame can be smaller than the page.

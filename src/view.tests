@@ -64,7 +64,7 @@ test "at any size, only Y to the question leaves a shift, and nothing happens ou
       key = byte.lower_ascii()
       expect game.session.has_quit() == match before.screen {
         :title => key == 'q'
-        :report(_, _, _) => key == 'q' and not before.is_report_held
+        :report(report) => key == 'q' and not report.is_held
         :working | :paused => false
         :asking_to_quit => key == 'y'
       }

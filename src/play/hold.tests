@@ -51,7 +51,7 @@ test "whatever is done, a report stays for its first second, and can be left jus
     ms += fumble.ms
     game.session.advance(Duration.from_ms(fumble.ms))
     perform(edit game, fumble.act)
-    expect game.app.screen is :report(_, _, _) and game.app.shift == ended
+    expect game.app.screen is :report(_) and game.app.shift == ended
     expect not game.session.has_quit()
   }
 

@@ -148,8 +148,8 @@ pub fn Game.heading(edit self) -> Text {
 pub fn Game.cursors(edit self, keys: [Str]) -> List<Int> {
   keys.map(key => {
     @type_keys(key)
-    :report(_, cursor, _) = @app.screen else panic("the report isn't up")
-    Int(cursor)
+    :report(report) = @app.screen else panic("the report isn't up")
+    Int(report.cursor)
   })
 }
 
