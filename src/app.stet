@@ -1,4 +1,6 @@
 // The state of the interface, and what each key does to it.
+part app_terms, proofs/zoom
+
 import extra/tui { Key }
 import ./report { Report }
 import ./roster { ShiftNumber, ShowerIndex, max_shift_number, shower_count }
@@ -46,64 +48,8 @@ pub fn App.pause(edit self) {
 }
 
 pub fn App.press(edit self, key: Key) {
-  // Until the report, no key touches the water or a bather, or cuts the shift short. Unless the
-  // clock is running, none turns a valve either.
-  claim if old @screen is not :report(_) {
-    @shift.is_same_moment(old @shift) and @screen is not :report(_)
-  }
-
-  claim if old @screen is :title | :paused | :asking_to_quit { @shift == old @shift }
-
-  // The report's records stay as they are, until N or R starts another shift.
-  claim if old @screen is :report(_) and key is not :char('n' | 'N' | 'r' | 'R') {
-    @shift == old @shift and @screen is :report(_)
-  }
-
-  // No key loses a report that's held, or ends the hold. R, N and Q then change nothing at all.
-  claim if old @screen is :report(before) and before.is_held {
-    @screen is :report(after)
-      and @shift == old @shift
-      and @has_quit == old @has_quit
-      and after.is_held
-      and if key is :char('n' | 'N' | 'r' | 'R' | 'q' | 'Q') { self == old self }
-  }
-
-  // Once it's released, no key holds it again, and those three leave it.
-  claim if old @screen is :report(before) and not before.is_held {
-    (if @screen is :report(after) { not after.is_held })
-      and (if key is :char('n' | 'N' | 'r' | 'R') { @screen is :working and @shift.now == 0 })
-      and if key is :char('q' | 'Q') { @has_quit }
-  }
-
-  // Z switches the report's zoom, and changes nothing else there or on any other screen.
-  claim if key is :char('z' | 'Z') {
-    if old @screen is :report(before) {
-      self
-        == App { ..old self, screen: :report(Report { ..before, is_zoomed: not before.is_zoomed }) }
-    } else {
-      self == old self
-    }
-  }
-
-  // Any other key leaves the zoom as it is, for as long as the report is up.
-  claim if old @screen is :report(before) and @screen is :report(after) {
-    key is :char('z' | 'Z') or after.is_zoomed == before.is_zoomed
-  }
-
-  // No one key throws a shift away.
-  claim if old @screen is :working | :paused { @has_quit == old @has_quit }
-  claim if old @screen is :asking_to_quit and key is not :char('y' | 'Y') {
-    @has_quit == old @has_quit
-  }
-
-  // A key moves just one valve of the chosen shower, by a notch at most.
-  claim every at in 0..shower_count {
-    (before, after) = ((old @shift).showers[at].valves, @shift.showers[at].valves)
-    moved = (after.hot - before.hot).abs() + (after.cold - before.cold).abs()
-    if old @screen is :working {
-      moved <= if at == old @selected { 1 } else { 0 }
-    }
-  }
+  claim if old @screen is not :report(_) { @keeps_shift_rules(old self, key) }
+  claim if old @screen is :report(report) { @keeps_report_rules(old self, report, key) }
 
   lower: Key = if key is :char(char) { :char(char.lower_ascii()) } else { key }
   match @screen {
@@ -111,19 +57,6 @@ pub fn App.press(edit self, key: Key) {
     :title | :paused | :asking_to_quit => @press_while_waiting(lower)
     :report(report) => @press_in_report(lower, report)
   }
-}
-
-// This is only for the proof below.
-fn App.after(self, key: Key) -> App? {
-  var app = self
-  app.press(key)
-  app
-}
-
-pub proof fn zooming_twice_changes_nothing(app: App, first: Key, second: Key) {
-  require first is :char('z' | 'Z') and second is :char('z' | 'Z')
-
-  claim if app.after(first) is some(once) and once.after(second) is some(twice) { twice == app }
 }
 
 fn App.press_at_work(edit self, key: Key) {
