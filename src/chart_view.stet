@@ -2,24 +2,19 @@
 // time axis.
 import colors { ColorSupport }
 import extra/tui { Frame, Style }
-import ./bather { Bather, Guest, Reaction }
+import ./bather { Reaction }
 import ./changes { Change, Event }
+import ./chart/band { Shade, shade_of }
+import ./chart/scale { Scale, rows_each_side, temperature_rows }
 import ./mains { Notch, max_notch }
 import ./paint
 import ./plot { Plot, Point, Urgency, dots_per_row }
 import ./shift { Record }
 import ./shower { Visit }
-import ./water { Temperature, ticks_per_second }
+import ./water { ticks_per_second }
 
 const plot_left = 8
 const plot_columns = 48
-
-// The bather's ideal is the middle row.
-const rows_each_side = 5
-const temperature_rows = 2 * rows_each_side + 1
-
-// The top row is 0.
-type Row = Int where 0 <= it < temperature_rows
 
 const axis_row = temperature_rows
 const strip_row = axis_row + 1
@@ -34,22 +29,6 @@ pub const size = (plot_left + plot_columns + 2, valve_row + 2 * valve_rows)
 const ticks_per_label = 10 * ticks_per_second
 
 const sent_style = Style { color: :numbered(243) }
-const wanted_color: tui.Color = :numbered(22)
-
-// Whether all, part or none of a row is in the bather's range. Neither 16 nor 256 colors have a
-// darker green, and the lines would be lost on a brighter one, so a dim row is gray.
-table Shade | background: tui.Color {
-  green     | wanted_color
-  dim       | :numbered(237)
-  plain     | :usual
-}
-
-// With fewer than 256 colors, that gray looks just like a plain row, so it's stippled.
-fn Shade.filler(self, palette: ColorSupport) -> Str {
-  if self is :dim and palette is not :ansi256 | :true_color { "░" } else { " " }
-}
-
-fn Shade.style(self) -> Style { Style { color: wanted_color, background: @background } }
 
 // What the strip shows for the changes in a column.
 table Sign  | symbol: Str | meaning: Str {
@@ -82,121 +61,6 @@ fn marked_columns(record: Record, cursor: Size) -> List<(Int, Mark)> {
 
   marks.push((column_of(cursor, samples.size), :cursor))
   marks
-}
-
-// `step` is the difference between one row and the next.
-data Scale { ideal: Temperature, step: Temperature }
-
-// Zoomed in, each row is a degree, whatever that leaves off the chart.
-fn Scale.new(visit: Visit, is_zoomed: Bool) -> Scale {
-  claim result.ideal == visit.bather.guest.ideal
-  claim if is_zoomed { result.step == 1_00 }
-  claim if not is_zoomed {
-    every sample in visit.samples {
-      result.fits(sample.sent) and result.fits(sample.felt?.temperature)
-    }
-  }
-
-  if is_zoomed {
-    Scale { ideal: visit.bather.guest.ideal, step: 1_00 }
-  } else {
-    Scale.fitting(visit)
-  }
-}
-
-// The finest scale of whole degrees that has room for every temperature.
-fn Scale.fitting(visit: Visit) -> Scale {
-  claim result.ideal == visit.bather.guest.ideal and result.step > 0 and result.step % 1_00 == 0
-  claim every sample in visit.samples {
-    result.fits(sample.sent) and result.fits(sample.felt?.temperature)
-  }
-
-  ideal = visit.bather.guest.ideal
-  var furthest = 0
-  for sample in visit.samples {
-    if sample.sent is some(sent) { furthest = max(furthest, (sent - ideal).abs()) }
-    if sample.felt is some(felt) { furthest = max(furthest, (felt.temperature - ideal).abs()) }
-  }
-
-  Scale { ideal, step: (2 * furthest / (temperature_rows * 1_00) + 1) * 1_00 }
-}
-
-spec fn Scale.fits(self, temperature: Temperature?) -> Bool {
-  degrees = temperature else return true
-  2 * (degrees - @ideal).abs() < temperature_rows * @step
-}
-
-fn Scale.point(self, temperature: Temperature?, style: Style, urgency: Urgency = :calm) -> Point? {
-  claim (result is none) == (temperature is none)
-
-  // The point is on the chart, in a row that holds its temperature.
-  claim if result is some(point)
-      and temperature is some(degrees)
-      and @fits(degrees)
-      and @step % 2 == 0 {
-    row = temperature_rows - 1 - point.height / dots_per_row
-    point.style == style
-      and point.urgency == urgency
-      and point.height >= 0
-      and row >= 0
-      and @holds(row, degrees)
-  }
-
-  // Water that's right on the bottom edge is off the chart, as it is on the top one.
-  above_bottom = (try temperature) - @ideal + temperature_rows * @step / 2
-  height = if above_bottom > 0 { above_bottom * dots_per_row / @step } else { -1 }
-  Point { height, style, urgency }
-}
-
-// The temperature that a row is labeled with.
-fn Scale.label(self, row: Row) -> Int { @ideal + (rows_each_side - row) * @step }
-
-// A row reaches halfway to the labels on each side of it.
-spec fn Scale.holds(self, row: Row, temperature: Int) -> Bool {
-  2 * (temperature - @label(row)).abs() <= @step
-}
-
-fn Scale.shade(self, row: Row, guest: Guest) -> Shade {
-  (bottom, top) = (@label(row) - @step / 2, @label(row) + @step / 2)
-  if guest.coolest() <= bottom and top <= guest.warmest() {
-    :green
-  } else if bottom < guest.warmest() and guest.coolest() < top {
-    :dim
-  } else {
-    :plain
-  }
-}
-
-// No green row holds water that the bather would call too cold or too hot, and no plain row holds
-// a temperature that's strictly inside their range.
-pub proof fn band_is_true(scale: Scale, row: Row, person: Bather, temperature: Temperature) {
-  require scale.holds(row, temperature)
-
-  claim if scale.shade(row, person.guest) is :green and person.felt?.temperature == temperature {
-    person.reaction() is :content | :trickle
-  }
-
-  claim if scale.shade(row, person.guest) is :plain {
-    (temperature - person.guest.ideal).abs() >= person.guest.tolerance
-  }
-}
-
-// Zoomed in, water is beyond an edge just when it's 5.5° or more from the ideal on that side. So
-// no water is put in a row that doesn't hold it.
-pub proof fn zoom_is_true(visit: Visit, temperature: Temperature, style: Style, urgency: Urgency) {
-  spec scale = Scale.new(visit, true)
-  spec excess = temperature - visit.bather.guest.ideal
-
-  claim scale.point(temperature, style, urgency) is some(point)
-    and (point.height < 0) == (excess <= -5_50)
-    and (point.height >= 11 * dots_per_row) == (excess >= 5_50)
-    and if excess.abs() < 5_50 { scale.holds(10 - point.height / dots_per_row, temperature) }
-}
-
-// The ideal is in the middle, and each row's label is a step above the next one's.
-pub proof fn labels_are_even(scale: Scale, row: Row) {
-  claim scale.label(temperature_rows / 2) == scale.ideal
-  claim if row > 0 { scale.label(row - 1) == scale.label(row) + scale.step }
 }
 
 // `during` has the changes at every stall during the visit.
@@ -297,7 +161,7 @@ fn draw_temperatures(
     )
   })
 
-  shades = List.filled_by(temperature_rows, row => scale.shade(row, visit.bather.guest))
+  shades = List.filled_by(temperature_rows, row => shade_of(scale, row, visit.bather.guest))
   var area = Frame.new((plot_columns, temperature_rows))
   for row, shade in shades {
     area.put(0, row, shade.filler(palette).repeat(plot_columns), shade.style())

@@ -1,7 +1,8 @@
-import ./bather { Tolerance }
+import ./bather { Guest, Tolerance }
 import ./shower { Valve, Valves }
 import ./testing/fixtures { mabel, record_of, send, stall_with }
 import ./testing/read_back { Look, chart_bars, chart_marks, chart_rows, chart_signs }
+import ./water { Temperature }
 
 // Sends half a portion a tick, at each of these temperatures in turn, down a pipe of 4 seconds. The
 // hot valve opens fully after 12 seconds.
