@@ -1,4 +1,5 @@
 import ./bather { Guest, Tolerance }
+import ./changes { Event }
 import ./shower { Valve, Valves }
 import ./testing/fixtures { mabel, record_of, send, stall_with }
 import ./testing/read_back { Look, chart_bars, chart_marks, chart_rows, chart_signs }
@@ -125,20 +126,6 @@ test "each row is shaded by how much of it the bather wanted" (
     expected: Look = if wanted == 2 * half + 1 { :green } else if is_inside { :dim } else { :plain }
     expect row.look == expected
   }
-}
-
-test "a turn that lasts one tick shows in its column" {
-  blip = each(Notch(0), Notch(7))
-  var notches = List.filled(480, Notch(6))
-  notches[255] = blip
-  expect by_column(notches)[24..27] == [6, blip, 6]
-}
-
-test "a quick turn and back shows, even just after another" {
-  var notches = List.filled(480, Notch(4))
-  notches[103..108].copy_from([5, 6, 6, 6, 5])
-  notches[112..119].copy_from([5, 6, 7, 7, 7, 6, 5])
-  expect by_column(notches)[9..13] == [4, 6, 7, 4]
 }
 
 // In one tick, both valves are wide open, the water is 5° warmer, and someone comes to another

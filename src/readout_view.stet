@@ -3,7 +3,7 @@ import extra/tui { Frame }
 import ./bather { Reaction }
 import ./causes
 import ./changes { Change }
-import ./chart_view { Mark }
+import ./chart/marks { Mark }
 import ./complaints { Complaint }
 import ./paint
 import ./shift { Record, Shift }

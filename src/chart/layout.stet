@@ -1,0 +1,26 @@
+// Where the parts of a chart go. They all share the same columns.
+import extra/tui { Frame, Style }
+import /src/paint
+import ./scale { temperature_rows }
+
+pub const plot_left = 8
+pub const plot_columns = 48
+
+pub const axis_row = temperature_rows
+pub const strip_row = axis_row + 1
+pub const valve_row = strip_row + 1
+
+// The column that holds a tick of a visit that's this many ticks long.
+pub fn column_of(tick: Int, ticks: Size) -> Int { tick * plot_columns / ticks }
+
+// How many of those ticks are to the left of a column.
+pub fn ticks_before(column: Size, ticks: Size) -> Int {
+  claim every tick in 0..ticks { (tick < result) == (column_of(tick, ticks) < column) }
+
+  (column * ticks).ceil_div(plot_columns)
+}
+
+pub fn put_label(edit frame: Frame, row: Int, label: Str, style: Style) {
+  frame.put(plot_left - 2 - tui.display_width(label), row, label, style)
+  frame.put(plot_left - 1, row, "│", paint.faint)
+}
