@@ -1,5 +1,7 @@
 import ./bather { Guest, Tolerance }
 import ./changes { Event }
+import ./chart/scale { rows_each_side }
+import ./chart/temperatures { sent_style }
 import ./shower { Valve, Valves }
 import ./testing/fixtures { mabel, record_of, send, stall_with }
 import ./testing/read_back { Look, chart_bars, chart_marks, chart_rows, chart_signs }
@@ -28,7 +30,7 @@ fn drawn(
   is_zoomed: Bool = false,
 ) -> Frame {
   var frame = Frame.new(size)
-  draw(edit frame, record, during, record.visit.samples.size - 1, is_zoomed, palette)
+  Chart.new(record, is_zoomed).draw(edit frame, during, record.visit.samples.size - 1, palette)
   frame
 }
 
@@ -145,8 +147,9 @@ test "every part of a chart puts a tick in the same column" {
   record = record_of(stall)
   during = [Change { tick: at + 1, shower: 1, event: :arrival("Otto") }]
   var sending = Frame.new(size), landing = Frame.new(size)
-  draw(edit sending, record, during, at, false, :ansi256)
-  draw(edit landing, record, during, at + 20, false, :ansi256)
+  chart = Chart.new(record, is_zoomed: false)
+  chart.draw(edit sending, during, at, :ansi256)
+  chart.draw(edit landing, during, at + 20, :ansi256)
 
   column = chart_marks(sending).cursor
   top = chart_rows(sending)[10].lines
@@ -186,9 +189,4 @@ test "the strip has a sign for each kind of change elsewhere, and another for a 
 
   frame = drawn(record_sending(38_00, List.filled(480, Temperature(38_00))), :ansi256, during)
   expect chart_signs(frame) == [(0, '+'), (1, '↕'), (2, '*'), (47, '-')]
-}
-
-test "in 16 colors, a dim row is still stippled in green on black" {
-  expect tui.format_runs([tui.Run { text: "░", style: Shade.dim.style() }], :ansi16)
-    == "\x1b[0;32;40m░\x1b[0m"
 }

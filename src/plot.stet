@@ -76,6 +76,11 @@ fn Plot.set(edit self, x: Size, y: Int, style: Style, layer: Layer) {
   if Int(layer) >= Int(cell.layer) { cell = Cell { ..cell, style, layer } }
 }
 
+// This holds even if dots hide all the arrows.
+pub fn Plot.has_alert_beyond_edge(self) -> Bool {
+  @lines.any(line => line.any(cell => cell.arrow is not none))
+}
+
 // Leaves the frame as it was wherever there are no dots and no arrow.
 pub fn Plot.draw(self, edit frame: Frame, left: Int, top: Int) {
   for row, line in @lines {

@@ -56,3 +56,9 @@ test "an alert beyond the edge keeps its style in the cell where the line comes 
   expect plot.text() == ["⢸", "⢸"]
   expect plot.lines.map(line => line[0].style) == [alarm, Style {}]
 }
+
+test "a plot knows of an alert beyond its edge, even if the line hides the arrow" {
+  (height, is_beyond) = each((-1, true), (0, false), (7, false), (8, true))
+  expect Plot.new(1, 2, [alert(height), calm(4)]).has_alert_beyond_edge() == is_beyond
+  expect not Plot.new(1, 2, [calm(height), alert(4)]).has_alert_beyond_edge()
+}

@@ -4,7 +4,8 @@ import colors { ColorSupport }
 import extra/tui { Frame }
 import ./bather { Bather }
 import ./changes
-import ./chart_view
+import ./chart/legend { draw_legend }
+import ./chart_view { Chart }
 import ./paint { degrees }
 import ./readout_view
 import ./report { Report }
@@ -52,15 +53,15 @@ pub fn draw(
   }
 
   record = shift.records[report.chosen]
-  has_arrows = chart_view.has_yelp_off_chart(record.visit, report.is_zoomed)
-  chart_view.draw_legend(edit frame, 1, legend_row, has_arrows, palette)
+  chart = Chart.new(record, report.is_zoomed)
+  draw_legend(edit frame, 1, legend_row, chart.has_yelp_off_chart(), palette)
   for row in heading_row..readout_row { frame.put(chart_column - 1, row, "┃", paint.faint) }
 
   frame.put(chart_column + 1, heading_row, heading(record), paint.strong)
   during = changes.during(shift.records, record.began_at(), record.ended_at)
-  var chart = Frame.new(chart_view.size)
-  chart_view.draw(edit chart, record, during, report.cursor, report.is_zoomed, palette)
-  frame.put_frame(chart_column, heading_row + 1, chart)
+  var area = Frame.new(chart_view.size)
+  chart.draw(edit area, during, report.cursor, palette)
+  frame.put_frame(chart_column, heading_row + 1, area)
 
   var readout = Frame.new(readout_view.size)
   readout_view.draw(edit readout, shift, record, report.cursor)

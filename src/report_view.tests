@@ -349,7 +349,7 @@ test "no complaint is drawn in green, however briefly it's made" {
 fn expect_true_felt_line(record: Record, is_zoomed: Bool) {
   samples = record.visit.samples
   var frame = Frame.new(chart_view.size)
-  chart_view.draw(edit frame, record, [], 0, is_zoomed, :ansi256)
+  Chart.new(record, is_zoomed).draw(edit frame, [], 0, :ansi256)
   expect_every_yelp(frame, samples)
   expect_no_green_complaint(frame, samples, is_zoomed)
   expect_true_lines(frame, samples, is_zoomed)
