@@ -34,6 +34,14 @@ data Cell { dots: u8 = 0, arrow: Char? = none, style: Style = Style {}, layer: L
 
 pub type Plot { lines: List<List<Cell>> }
 
+// How many dots from the left edge a point starts, if `count` of them share these columns.
+fn dot_of(at: Int, count: Size, columns: Size) -> Int { at * columns * dots_per_column / count }
+
+// The column that holds that dot. Whatever has to line up with a plot goes by this.
+pub fn column_of(at: Int, count: Size, columns: Size) -> Int {
+  dot_of(at, count, columns) / dots_per_column
+}
+
 // Spreads the points evenly across the width, and joins each to the one before. A missing point
 // leaves a gap. Every point is drawn, even where several share a column, so no spike is lost. The
 // line is cut off at the top and the bottom.
@@ -41,13 +49,12 @@ pub fn Plot.new(columns: Size, rows: Size, points: [Point?]) -> Plot {
   require columns > 0
 
   var plot = Plot { lines: List.filled(rows, List.filled(columns, Cell {})) }
-  width = columns * dots_per_column
   var previous: Int? = none
   for at, point in points {
     if point is some(Point { height, style, urgency }) {
       from = previous else height
-      left = at * width / points.size
-      right = (at + 1) * width / points.size
+      left = dot_of(at, points.size, columns)
+      right = dot_of(at + 1, points.size, columns)
       (way, end) = layers(urgency)
       for y in min(from, height)..=max(from, height) { plot.set(left, y, style, way) }
       for x in left..max(right, left + 1) { plot.set(x, height, style, end) }

@@ -1,6 +1,7 @@
 // Where the parts of a chart go. They all share the same columns.
 import extra/tui { Frame, Style }
 import /src/paint
+import /src/plot
 import ./scale { temperature_rows }
 
 pub const plot_left = 8
@@ -10,8 +11,9 @@ pub const axis_row = temperature_rows
 pub const strip_row = axis_row + 1
 pub const valve_row = strip_row + 1
 
-// The column that holds a tick of a visit that's this many ticks long.
-pub fn column_of(tick: Int, ticks: Size) -> Int { tick * plot_columns / ticks }
+// The column that holds a tick of a visit that's this many ticks long. It's where the plot puts
+// that tick's point, so the lines agree with every other part.
+pub fn column_of(tick: Int, ticks: Size) -> Int { plot.column_of(tick, ticks, plot_columns) }
 
 // How many of those ticks are to the left of a column.
 pub fn ticks_before(column: Size, ticks: Size) -> Int {
