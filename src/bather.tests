@@ -3,8 +3,8 @@ import ./testing/fixtures { mabel }
 
 // Lands one portion in every `gap` ticks.
 fn Bather.soak(edit self, temperature: Temperature, ticks: Size, gap: Size = 1) {
-  for tick in 0..ticks {
-    if tick % gap == 0 {
+  for elapsed in 0..ticks {
+    if elapsed % gap == 0 {
       @bathe([Portion { temperature, begun_at: 0, sent_at: 0 }])
     } else {
       @bathe([])
@@ -134,8 +134,8 @@ test "at just six portions in two seconds, a complaint of a trickle neither star
   (first_gap, opinion) = each((1, Reaction.content), (10, Reaction.trickle))
   var bather = Bather.new(mabel)
   bather.soak(38_00, each(20, 100), first_gap)
-  for tick in 0..400 {
-    bather.splash(38_00, if tick % 10 is 0 | 3 | 6 { 1 } else { 0 })
+  for elapsed in 0..400 {
+    bather.splash(38_00, if elapsed % 10 is 0 | 3 | 6 { 1 } else { 0 })
     expect bather.reaction() == opinion
   }
 }

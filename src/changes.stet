@@ -6,27 +6,28 @@ import ./shower { Valves }
 
 pub type Event = arrival(name: Text) | departure(name: Text) | turn(before: Valves, after: Valves)
 
-// `tick` is the first of the shift's ticks whose water it affects.
+// `tick` is the first tick whose water it affects.
 pub data Change { tick: Int, shower: ShowerIndex, event: Event }
 
-// The record tells of this change. A turn is between two of the visit's own ticks, so the stall was
+// The record tells of this change. A turn is between two ticks of the visit, so the stall was
 // in use.
 pub spec fn Change.is_in(self, record: Record) -> Bool {
   (samples, name) = (record.visit.samples, record.visit.bather.guest.name)
-  at = @tick - (record.ended_at + 1 - samples.size)
+  offset = @tick - (record.ended_at + 1 - samples.size)
   @shower == record.shower and samples.size > 0 and match @event {
-    :arrival(who) => who == name and at == 0 and has_flow(samples[at].valves)
-    :departure(who) => who == name and at == samples.size and has_flow(samples[at - 1].valves)
-    :turn(before, after) => 0 < at < samples.size
-      and before == samples[at - 1].valves
-      and after == samples[at].valves
+    :arrival(who) => who == name and offset == 0 and has_flow(samples[offset].valves)
+    :departure(who) =>
+      who == name and offset == samples.size and has_flow(samples[offset - 1].valves)
+    :turn(before, after) => 0 < offset < samples.size
+      and before == samples[offset - 1].valves
+      and after == samples[offset].valves
       and before != after
   }
 }
 
 spec fn has_flow(valves: Valves) -> Bool { valves.hot + valves.cold > 0 }
 
-// The changes from one of the shift's ticks to another, inclusive, by time and then by shower.
+// The changes from one tick to another, inclusive, by time and then by shower.
 pub fn during(records: [Record], first: Int, last: Int) -> List<Change> {
   // None is made up, and none is missed.
   claim every change in result {

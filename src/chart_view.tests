@@ -15,8 +15,8 @@ fn record_sending(
   tolerance: Tolerance = mabel.tolerance,
 ) -> Record {
   var stall = stall_with(Guest { ..mabel, ideal, tolerance }, pipe_length: 20)
-  for tick, temperature in sent {
-    if tick == 120 { stall.turn(:hot, 12) }
+  for offset, temperature in sent {
+    if offset == 120 { stall.turn(:hot, 12) }
     send(edit stall, 500, temperature)
   }
 
@@ -134,22 +134,22 @@ test "each row is shaded by how much of it the bather wanted" (
 // stall. That water is felt two seconds later. This doesn't say which column is right, but only
 // that the chart agrees with itself.
 test "every part of a chart puts a tick in the same column" {
-  (ticks, at) = (each(260, 407, 479, 480, 481, 560), each(1..240))
+  (ticks, turned_at) = (each(260, 407, 479, 480, 481, 560), each(1..240))
   var stall = stall_with(Guest { ..mabel, ideal: 28_00 }, pipe_length: 20)
-  for tick in 0..ticks {
+  for offset in 0..ticks {
     for valve in Valve.all {
-      stall.turn(valve, if tick == at { 12 } else { -12 })
+      stall.turn(valve, if offset == turned_at { 12 } else { -12 })
     }
 
-    send(edit stall, 1000, if tick == at { 33_00 } else { 28_00 })
+    send(edit stall, 1000, if offset == turned_at { 33_00 } else { 28_00 })
   }
 
   record = record_of(stall)
-  during = [Change { tick: at + 1, shower: 1, event: :arrival("Otto") }]
+  during = [Change { tick: record.tick_at(turned_at), shower: 1, event: :arrival("Otto") }]
   var sending = Frame.new(size), landing = Frame.new(size)
   chart = Chart.new(record, is_zoomed: false)
-  chart.draw(edit sending, during, at, :ansi256)
-  chart.draw(edit landing, during, at + 20, :ansi256)
+  chart.draw(edit sending, during, turned_at, :ansi256)
+  chart.draw(edit landing, during, turned_at + 20, :ansi256)
 
   column = chart_marks(sending).cursor
   top = chart_rows(sending)[10].lines

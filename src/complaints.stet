@@ -1,4 +1,4 @@
-// Where a bather's complaints began. Here `at` counts the ticks of the visit, from 0.
+// Where a bather's complaints began, as offsets in their visit.
 import ./bather { Reaction }
 import ./shower { Visit }
 import ./water { Portion }
@@ -6,32 +6,32 @@ import ./water { Portion }
 // `earlier` is the portion that they felt before this one, even if they were dry in between.
 pub data Complaint { grade: Reaction, portion: Portion, earlier: Portion? }
 
-// They felt this portion at some tick before `at`, and no other since.
-spec fn was_felt_last(visit: Visit, at: Int, portion: Portion?) -> Bool {
+// They felt this portion at some time before `offset`, and no other since.
+spec fn was_felt_last(visit: Visit, offset: Int, portion: Portion?) -> Bool {
   if portion is none {
-    every tick in 0..at { visit.samples[tick].felt is none }
+    every earlier in 0..offset { visit.samples[earlier].felt is none }
   } else {
-    any tick in 0..at {
-      visit.samples[tick].felt == portion
-        and every later in tick + 1..at { visit.samples[later].felt is none }
+    any earlier in 0..offset {
+      visit.samples[earlier].felt == portion
+        and every later in earlier + 1..offset { visit.samples[later].felt is none }
     }
   }
 }
 
-pub fn beginning_at(visit: Visit, at: Size) -> Complaint? {
-  require at < visit.samples.size
+pub fn beginning_at(visit: Visit, offset: Size) -> Complaint? {
+  require offset < visit.samples.size
 
-  spec felt = visit.samples[at].felt
+  spec felt = visit.samples[offset].felt
   spec bather = visit.bather.guest
   claim if result is some(complaint) {
     felt == complaint.portion
       and complaint.grade == bather.grade(complaint.portion.temperature)
-      and was_felt_last(visit, at, complaint.earlier)
+      and was_felt_last(visit, offset, complaint.earlier)
   }
 
   // One begins just when the portion is outside their range, and in another grade than the last.
   claim every last: Portion? {
-    if was_felt_last(visit, at, last) {
+    if was_felt_last(visit, offset, last) {
       (result is not none)
         == (felt is some(now)
           and bather.grade(now.temperature) is not :content
@@ -40,8 +40,8 @@ pub fn beginning_at(visit: Visit, at: Size) -> Complaint? {
     }
   }
 
-  portion = try visit.samples[at].felt
-  earlier = visit.samples[..at].last_where(sample => sample.felt is not none)?.felt
+  portion = try visit.samples[offset].felt
+  earlier = visit.samples[..offset].last_where(sample => sample.felt is not none)?.felt
   guest = visit.bather.guest
   grade = guest.grade(portion.temperature)
   if grade is :content { return none }
@@ -49,21 +49,21 @@ pub fn beginning_at(visit: Visit, at: Size) -> Complaint? {
   Complaint { grade, portion, earlier }
 }
 
-// Where the first complaint from this tick on begins.
+// Where the first complaint from this offset on begins.
 pub fn first_from(visit: Visit, start: Size) -> Size? {
-  for at in start..visit.samples.size {
-    if beginning_at(visit, at) is not none { return at }
+  for offset in start..visit.samples.size {
+    if beginning_at(visit, offset) is not none { return offset }
   }
 
   none
 }
 
-// Where the last complaint before this tick begins.
+// Where the last complaint before this offset begins.
 pub fn last_before(visit: Visit, end: Size) -> Size? {
   require end <= visit.samples.size
 
-  for at in reverse 0..end {
-    if beginning_at(visit, at) is not none { return at }
+  for offset in reverse 0..end {
+    if beginning_at(visit, offset) is not none { return offset }
   }
 
   none

@@ -12,8 +12,8 @@ fn visit_of(steps: [(Size, Temperature, Size)]) -> Visit {
 
 fn grades(visit: Visit) -> List<(Int, Reaction)> {
   var found = List<(Int, Reaction)>()
-  for at in 0..visit.samples.size {
-    if beginning_at(visit, at) is some(complaint) { found.push((at, complaint.grade)) }
+  for offset in 0..visit.samples.size {
+    if beginning_at(visit, offset) is some(complaint) { found.push((offset, complaint.grade)) }
   }
 
   found
@@ -42,6 +42,6 @@ test "of two portions that land in one tick, only the last is felt" {
 
 test "the search goes to the nearest complaint, either way" {
   visit = visit_of([(1000, 25_00, 5), (1000, 31_00, 5)])
-  expect [0, 1, 2, 6, 7].map(at => first_from(visit, at)) == [1, 1, 6, 6, none]
-  expect [1, 2, 6, 7, 10].map(at => last_before(visit, at)) == [none, 1, 1, 6, 6]
+  expect [0, 1, 2, 6, 7].map(offset => first_from(visit, offset)) == [1, 1, 6, 6, none]
+  expect [1, 2, 6, 7, 10].map(offset => last_before(visit, offset)) == [none, 1, 1, 6, 6]
 }

@@ -48,7 +48,7 @@ fn draw_sample(edit frame: Frame, shift: Shift, record: Record, cursor: Size) {
 
   sender = shift.record_at(record.shower, portion.sent_at) else panic("an empty stall drew water")
   valves = sender.valves_at(portion.sent_at) else panic("that tick is in the visit")
-  delay = record.began_at() + cursor - portion.sent_at
+  delay = record.tick_at(cursor) - portion.sent_at
   if portion.sent_at >= record.began_at() { frame.put(1, 1, Mark.sending.line, Mark.sending.style) }
   frame.put(3, 1, "sent {paint.seconds(delay)} before at {notches(valves)}", paint.plain)
 }
@@ -71,7 +71,7 @@ fn draw_cause(edit frame: Frame, shift: Shift, record: Record, complaint: Compla
 
 // Its time is on the chart of this record.
 fn describe(change: Change, record: Record) -> Text {
-  (time, stall) = (paint.seconds(change.tick - record.began_at()), "shower {change.shower + 1}")
+  (time, stall) = (paint.seconds(record.offset_of(change.tick)), "shower {change.shower + 1}")
   match change.event {
     :arrival(name) => "{time} {name} came to {stall}"
     :departure(name) => "{time} {name} left {stall}"

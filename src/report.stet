@@ -7,7 +7,7 @@ import ./water { ticks_per_second }
 pub data Report {
   // Which of the shift's records is on the chart.
   chosen: Size = 0,
-  // A tick of that visit, counted from 0.
+  // An offset in that visit.
   cursor: Size = 0,
   is_zoomed: Bool = false,
   // It has only just come up, and no key can leave it yet.

@@ -138,9 +138,9 @@ fn place(rows: [ChartRow], temperature: Int, is_zoomed: Bool) -> Int {
 }
 
 // The rows that a line crosses in a tick, on its way from the tick before.
-fn rows_crossed(places: [Int?], tick: Size) -> List<Int> {
-  to = places[tick] else return []
-  from = if tick > 0 and places[tick - 1] is some(before) { before } else { to }
+fn rows_crossed(places: [Int?], offset: Size) -> List<Int> {
+  to = places[offset] else return []
+  from = if offset > 0 and places[offset - 1] is some(before) { before } else { to }
   List.filled_by(11, row => row).filter(row => min(from, to) <= row <= max(from, to))
 }
 
@@ -149,41 +149,41 @@ fn expect_true_lines(frame: Frame, samples: [Sample], is_zoomed: Bool) {
   sent = samples.map(each => each.sent.map(water => place(rows, water, is_zoomed)))
   felt = samples.map(each => each.felt.map(water => place(rows, water.temperature, is_zoomed)))
   colors = samples.map(each => paint.reaction_style(each.reaction).color)
-  columns = List.filled_by(samples.size, tick => tick * 48 / samples.size)
-  ticks = List.filled_by(samples.size, tick => tick)
-  complaints = ticks.filter(tick => samples[tick].reaction is :chilly | :too_warm | :trickle)
-  yelps = ticks.filter(tick => samples[tick].reaction.is_yelp)
+  columns = List.filled_by(samples.size, offset => offset * 48 / samples.size)
+  offsets = List.filled_by(samples.size, offset => offset)
+  complaints = offsets.filter(offset => samples[offset].reaction is :chilly | :too_warm | :trickle)
+  yelps = offsets.filter(offset => samples[offset].reaction.is_yelp)
 
   // Each coat covers the ones before. The cell in which a complaint or a yelp was felt gets
   // another, since the line may cross it on the way to a different one.
   var cells = List.filled(11, List<Color?>.filled(48, none))
-  for tick in ticks {
-    for row in rows_crossed(sent, tick) { cells[row][columns[tick]] = Color.numbered(243) }
+  for offset in offsets {
+    for row in rows_crossed(sent, offset) { cells[row][columns[offset]] = Color.numbered(243) }
   }
 
-  for tick in ticks + complaints {
-    for row in rows_crossed(felt, tick) { cells[row][columns[tick]] = colors[tick] }
+  for offset in offsets + complaints {
+    for row in rows_crossed(felt, offset) { cells[row][columns[offset]] = colors[offset] }
   }
 
-  for tick in complaints {
-    if felt[tick] is some(row) and 0 <= row <= 10 { cells[row][columns[tick]] = colors[tick] }
+  for offset in complaints {
+    if felt[offset] is some(row) and 0 <= row <= 10 { cells[row][columns[offset]] = colors[offset] }
   }
 
-  for tick in yelps {
-    for row in rows_crossed(felt, tick) { cells[row][columns[tick]] = colors[tick] }
+  for offset in yelps {
+    for row in rows_crossed(felt, offset) { cells[row][columns[offset]] = colors[offset] }
   }
 
   // A yelp that's off the chart has the cell at that edge, with an arrow unless the line is there.
   var arrows = List.filled(11, List<Char?>.filled(48, none))
-  for tick in yelps {
-    peak = felt[tick] else continue
-    cells[peak.clamp(0, 10)][columns[tick]] = colors[tick]
-    if peak == 11 { arrows[10][columns[tick]] = '▲' }
-    if peak == -1 { arrows[0][columns[tick]] = '▼' }
+  for offset in yelps {
+    peak = felt[offset] else continue
+    cells[peak.clamp(0, 10)][columns[offset]] = colors[offset]
+    if peak == 11 { arrows[10][columns[offset]] = '▲' }
+    if peak == -1 { arrows[0][columns[offset]] = '▼' }
   }
 
-  for tick in ticks {
-    for row in rows_crossed(felt, tick) { arrows[row][columns[tick]] = none }
+  for offset in offsets {
+    for row in rows_crossed(felt, offset) { arrows[row][columns[offset]] = none }
   }
 
   for at, row in rows { expect row.lines == cells[at] and row.arrows == arrows[at] }
@@ -193,10 +193,11 @@ fn expect_true_lines(frame: Frame, samples: [Sample], is_zoomed: Bool) {
 // that's off the chart, it's at the nearest edge.
 fn expect_every_yelp(frame: Frame, samples: [Sample]) {
   rows = chart_rows(frame)
-  for tick, sample in samples {
+  for offset, sample in samples {
     if not sample.reaction.is_yelp { continue }
     row = nearest_row(rows, sample.felt?.temperature else panic("a dry bather yelped"))
-    expect rows[row].lines[tick * 48 / samples.size] == paint.reaction_style(sample.reaction).color
+    expect rows[row].lines[offset * 48 / samples.size]
+      == paint.reaction_style(sample.reaction).color
   }
 }
 
@@ -204,17 +205,17 @@ fn expect_every_yelp(frame: Frame, samples: [Sample]) {
 fn expect_no_green_complaint(frame: Frame, samples: [Sample], is_zoomed: Bool) {
   rows = chart_rows(frame)
   felt = samples.map(each => each.felt.map(water => place(rows, water.temperature, is_zoomed)))
-  for tick, sample in samples {
+  for offset, sample in samples {
     if sample.reaction is :content { continue }
-    for row in rows_crossed(felt, tick) {
-      expect rows[row].lines[tick * 48 / samples.size] != paint.reaction_style(:content).color
+    for row in rows_crossed(felt, offset) {
+      expect rows[row].lines[offset * 48 / samples.size] != paint.reaction_style(:content).color
     }
   }
 }
 
 // Each bar is where the valve really stood in its column's time, and it moved no further then.
 fn expect_true_bars(bars: [Int], notches: [Int]) {
-  columns = List.filled_by(notches.size, tick => tick * 48 / notches.size)
+  columns = List.filled_by(notches.size, offset => offset * 48 / notches.size)
   for column, bar in bars {
     start = columns.count(each => each < column)
     stood = notches[start..columns.count(each => each <= column)]
@@ -223,13 +224,13 @@ fn expect_true_bars(bars: [Int], notches: [Int]) {
   }
 }
 
-// Every ten seconds has a label, which starts in that tick's column.
+// Every ten seconds has a label, which starts in that time's column.
 fn expect_true_times(frame: Frame, ticks: Size) {
   (_, some(axis)) = frame.text().cut_text("├") else panic("it has no time axis")
   cells = axis.lines()[0].char_list()
-  for tick in 0..ticks by 100 {
-    for along, char in "{tick / 10}s".char_list() {
-      expect cells[tick * 48 / ticks + along] == char
+  for offset in 0..ticks by 100 {
+    for along, char in "{offset / 10}s".char_list() {
+      expect cells[offset * 48 / ticks + along] == char
     }
   }
 }

@@ -13,13 +13,16 @@ const pipe_lengths: [Size; shower_count] = [20, 26, 32, 38, 44]
 // A visit that's over.
 pub data Record { shower: ShowerIndex, visit: Visit, ended_at: Size }
 
-// The shift's tick that was the first of the visit.
+// The visit's first tick.
 pub fn Record.began_at(self) -> Int { @ended_at + 1 - @visit.samples.size }
 
-// Where the stall's valves stood in one of the shift's ticks, if that was during the visit.
-pub fn Record.valves_at(self, tick: Int) -> Valves? {
-  @visit.samples.get(tick - @began_at())?.valves
-}
+// It's below 0 for a tick before the visit.
+pub fn Record.offset_of(self, tick: Int) -> Int { tick - @began_at() }
+
+pub fn Record.tick_at(self, offset: Size) -> Int { @began_at() + offset }
+
+// Where the stall's valves stood in a tick, if that was during the visit.
+pub fn Record.valves_at(self, tick: Int) -> Valves? { @visit.samples.get(@offset_of(tick))?.valves }
 
 pub type Shift {
   pub readonly showers: List<Shower>,

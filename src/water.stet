@@ -1,6 +1,7 @@
 // The units that water and time are measured in.
 
-// The bathhouse moves in ticks.
+// The bathhouse moves in ticks. A `tick` is always counted from the start of the shift, whose first
+// is 1. A place in a visit is an `offset`, which is counted from 0, and is its sample's index.
 pub const ticks_per_second = 10
 
 // Water is drawn in drops, but it only travels down a pipe in whole portions.

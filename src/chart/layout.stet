@@ -11,13 +11,13 @@ pub const axis_row = temperature_rows
 pub const strip_row = axis_row + 1
 pub const valve_row = strip_row + 1
 
-// The column that holds a tick of a visit that's this many ticks long. It's where the plot puts
-// that tick's point, so the lines agree with every other part.
-pub fn column_of(tick: Int, ticks: Size) -> Int { plot.column_of(tick, ticks, plot_columns) }
+// The column that holds an offset in a visit that's this many ticks long. It's where the plot puts
+// that sample's point, so the lines agree with every other part.
+pub fn column_of(offset: Int, ticks: Size) -> Int { plot.column_of(offset, ticks, plot_columns) }
 
 // How many of those ticks are to the left of a column.
 pub fn ticks_before(column: Size, ticks: Size) -> Int {
-  claim every tick in 0..ticks { (tick < result) == (column_of(tick, ticks) < column) }
+  claim every offset in 0..ticks { (offset < result) == (column_of(offset, ticks) < column) }
 
   (column * ticks).ceil_div(plot_columns)
 }

@@ -16,7 +16,7 @@ pub fn marked_columns(record: Record, cursor: Size) -> List<(Int, Mark)> {
   samples = record.visit.samples
   var marks = List<(Int, Mark)>()
   if samples[cursor].felt is some(portion) and portion.sent_at >= record.began_at() {
-    marks.push((column_of(portion.sent_at - record.began_at(), samples.size), :sending))
+    marks.push((column_of(record.offset_of(portion.sent_at), samples.size), :sending))
   }
 
   marks.push((column_of(cursor, samples.size), :cursor))

@@ -23,7 +23,7 @@ pub fn draw_strip(edit frame: Frame, record: Record, during: [Change]) {
   var signs = List<Sign?>.filled(plot_columns, none)
   for change in during {
     if change.shower == record.shower { continue }
-    column = column_of(change.tick - record.began_at(), record.visit.samples.size)
+    column = column_of(record.offset_of(change.tick), record.visit.samples.size)
     sign = sign_for(change.event)
     signs[column] = if signs[column] is some(other) and other != sign { Sign.mixture } else { sign }
   }

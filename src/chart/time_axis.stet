@@ -13,8 +13,8 @@ data Label { column: Int, text: Text }
 
 pub fn draw_time_axis(edit frame: Frame, ticks: Size, marks: [(Int, Mark)]) {
   labels = List.filled_by(ticks.ceil_div(ticks_per_label), at => {
-    tick = at * ticks_per_label
-    Label { column: column_of(tick, ticks), text: "{tick / ticks_per_second}s" }
+    offset = at * ticks_per_label
+    Label { column: column_of(offset, ticks), text: "{offset / ticks_per_second}s" }
   })
 
   frame.put(plot_left - 1, axis_row, "├" + "{line}".repeat(plot_columns), paint.faint)

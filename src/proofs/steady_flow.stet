@@ -22,12 +22,13 @@ pub fn is_judged_steadily(take shower: Shower, inflows: [Inflow; two_seconds], f
 
   var stall = shower, found_trickle = false
   spec first_cup = stall.pipe.cup.drops
-  for tick, inflow in inflows {
+  for elapsed, inflow in inflows {
     // Every drop so far has been counted in a portion, or is still in the cup.
     invariant stall.visit is some(visit)
-      and visit.bather.ticks_here >= tick
-      and visit.bather.recent[two_seconds - tick..].sum() * drops_per_portion + stall.pipe.cup.drops
-        == first_cup + tick * flow
+      and visit.bather.ticks_here >= elapsed
+      and visit.bather.recent[two_seconds - elapsed..].sum() * drops_per_portion
+          + stall.pipe.cup.drops
+        == first_cup + elapsed * flow
 
     found_trickle = bather_in(stall).finds_trickle
     stall.run(inflow.hot, inflow.cold, inflow.now)
