@@ -55,8 +55,8 @@ pub fn trace_back(shift: Shift, record: Record, complaint: Complaint) -> Cause {
 
   portion = complaint.portion
   if portion.is_standing() { return :standing_water }
-  if portion.sent_at < record.began_at() {
-    sender = shift.record_at(record.shower, portion.sent_at) else panic("an empty stall drew water")
+  if record.sending_offset(portion) is none {
+    sender = shift.sender_of(record.shower, portion)
     return :left_over(sender.visit.bather.guest.name)
   }
 

@@ -46,10 +46,13 @@ fn draw_sample(edit frame: Frame, shift: Shift, record: Record, cursor: Size) {
     return
   }
 
-  sender = shift.record_at(record.shower, portion.sent_at) else panic("an empty stall drew water")
+  sender = shift.sender_of(record.shower, portion)
   valves = sender.valves_at(portion.sent_at) else panic("that tick is in the visit")
   delay = record.tick_at(cursor) - portion.sent_at
-  if portion.sent_at >= record.began_at() { frame.put(1, 1, Mark.sending.line, Mark.sending.style) }
+  if record.sending_offset(portion) is not none {
+    frame.put(1, 1, Mark.sending.line, Mark.sending.style)
+  }
+
   frame.put(3, 1, "sent {paint.seconds(delay)} before at {notches(valves)}", paint.plain)
 }
 

@@ -5,7 +5,7 @@ import ./bather { Guest }
 import ./mains { Boiler, Notch }
 import ./roster { Booking, ShowerIndex, shower_count }
 import ./shower { Shower, Valve, Valves, Visit }
-import ./water { Water, blend }
+import ./water { Portion, Water, blend }
 
 // In portions.
 const pipe_lengths: [Size; shower_count] = [20, 26, 32, 38, 44]
@@ -23,6 +23,11 @@ pub fn Record.tick_at(self, offset: Size) -> Int { @began_at() + offset }
 
 // Where the stall's valves stood in a tick, if that was during the visit.
 pub fn Record.valves_at(self, tick: Int) -> Valves? { @visit.samples.get(@offset_of(tick))?.valves }
+
+// When the last drop of a portion that they felt left the valves, unless that was before the visit.
+pub fn Record.sending_offset(self, portion: Portion) -> Size? {
+  Size.of(@offset_of(portion.sent_at))
+}
 
 pub type Shift {
   pub readonly showers: List<Shower>,
@@ -66,9 +71,12 @@ pub fn Shift.next_booking(self, shower: ShowerIndex) -> Booking? {
   @bookings.first_where(booking => booking.shower == shower)
 }
 
-// The finished visit that had this stall in that tick.
-pub fn Shift.record_at(self, shower: ShowerIndex, tick: Int) -> read Record? {
-  @records.first_where(record => record.shower == shower and record.valves_at(tick) is not none)
+// The finished visit that had this stall as a portion's last drop left its valves. Standing water
+// has none, so the caller has to rule that out.
+pub fn Shift.sender_of(self, shower: ShowerIndex, portion: Portion) -> read Record {
+  @records.first_where(
+    each => each.shower == shower and each.valves_at(portion.sent_at) is not none
+  ) else panic("an empty stall drew water")
 }
 
 pub fn Shift.turn(edit self, shower: ShowerIndex, valve: Valve, notches: i8) {

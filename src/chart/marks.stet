@@ -15,8 +15,8 @@ pub table Mark | line: Str | style: Style {
 pub fn marked_columns(record: Record, cursor: Size) -> List<(Int, Mark)> {
   samples = record.visit.samples
   var marks = List<(Int, Mark)>()
-  if samples[cursor].felt is some(portion) and portion.sent_at >= record.began_at() {
-    marks.push((column_of(record.offset_of(portion.sent_at), samples.size), :sending))
+  if samples[cursor].felt is some(portion) and record.sending_offset(portion) is some(offset) {
+    marks.push((column_of(offset, samples.size), :sending))
   }
 
   marks.push((column_of(cursor, samples.size), :cursor))
