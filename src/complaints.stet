@@ -22,10 +22,10 @@ pub fn beginning_at(visit: Visit, offset: Size) -> Complaint? {
   require offset < visit.samples.size
 
   spec felt = visit.samples[offset].felt
-  spec bather = visit.bather.guest
+  spec guest = visit.bather.guest
   claim if result is some(complaint) {
     felt == complaint.portion
-      and complaint.grade == bather.grade(complaint.portion.temperature)
+      and complaint.grade == guest.grade(complaint.portion.temperature)
       and was_felt_last(visit, offset, complaint.earlier)
   }
 
@@ -34,18 +34,20 @@ pub fn beginning_at(visit: Visit, offset: Size) -> Complaint? {
     if was_felt_last(visit, offset, last) {
       (result is not none)
         == (felt is some(now)
-          and bather.grade(now.temperature) is not :content
+          and guest.grade(now.temperature) is not :content
           and not (last is some(before)
-            and bather.grade(before.temperature) == bather.grade(now.temperature)))
+            and guest.grade(before.temperature) == guest.grade(now.temperature)))
     }
   }
 
   portion = try visit.samples[offset].felt
   earlier = visit.samples[..offset].last_where(sample => sample.felt is not none)?.felt
-  guest = visit.bather.guest
-  grade = guest.grade(portion.temperature)
+  grade = visit.bather.guest.grade(portion.temperature)
   if grade is :content { return none }
-  if earlier is some(before) and guest.grade(before.temperature) == grade { return none }
+  if earlier is some(before) and visit.bather.guest.grade(before.temperature) == grade {
+    return none
+  }
+
   Complaint { grade, portion, earlier }
 }
 

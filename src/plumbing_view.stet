@@ -95,11 +95,11 @@ fn draw_pipe(edit frame: Frame, shower: Shower) {
     frame.put(column, row, if is_ripple { bend.thin } else { bend.thick }, style)
   }
 
-  // A turn waits at the mixer until its first portion has entered the pipe.
-  if shower.portions_until_turn > portions.size {
+  // The ◆ waits at the mixer until the first portion that's all new has entered the pipe.
+  if shower.portions_until_all_new > portions.size {
     frame.put(middle, mixer_row, "◆", paint.gold)
-  } else if shower.portions_until_turn > 0 {
-    cell = cells[shower.portions_until_turn - 1]
+  } else if shower.portions_until_all_new > 0 {
+    cell = cells[shower.portions_until_all_new - 1]
     frame.put(cell.column, cell.row, "◆", paint.gold)
   }
 }

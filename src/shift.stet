@@ -89,7 +89,7 @@ pub fn Shift.turn(edit self, shower: ShowerIndex, valve: Valve, notches: i8) {
   claim @records == old @records and @bookings == old @bookings and @now == old @now
   claim @showers[shower].valves.has_turned((old @showers)[shower].valves, valve, notches)
   claim every at in 0..shower_count { at == shower or @showers[at] == (old @showers)[at] }
-  claim @showers[shower].has_marked_turn((old @showers)[shower])
+  claim @showers[shower].has_placed_diamond((old @showers)[shower])
 
   @showers[shower].turn(valve, notches)
 }
@@ -99,7 +99,7 @@ pub fn Shift.tick(edit self) {
   claim every at in 0..shower_count { feels_only_what_arrived((old @showers)[at], @showers[at]) }
   claim @now == old @now + 1
   claim every at in 0..shower_count { @showers[at].valves == (old @showers)[at].valves }
-  claim every at in 0..shower_count { mark_keeps_pace((old @showers)[at], @showers[at]) }
+  claim every at in 0..shower_count { diamond_keeps_pace((old @showers)[at], @showers[at]) }
 
   // **Shared.**
   claim @has_shared_water(old self, (old self).hot_shares(), (old self).cold_shares())

@@ -15,10 +15,10 @@ spec fn has_no_new_water(before: Shower, after: Shower) -> Bool {
   after.pipe == before.pipe and (after.felt() is none or after.felt() == before.felt())
 }
 
-// The last turn's mark has moved up by just the portions that landed, and is gone if its own did.
-spec fn mark_keeps_pace(before: Shower, after: Shower) -> Bool {
+// The last turn's ◆ has moved up by just the portions that landed, and is gone if its own did.
+spec fn diamond_keeps_pace(before: Shower, after: Shower) -> Bool {
   landed = after.pipe.delivered - before.pipe.delivered
-  after.portions_until_turn == max(before.portions_until_turn - landed, 0)
+  after.portions_until_all_new == max(before.portions_until_all_new - landed, 0)
 }
 
 // The guest who takes this stall at tick `now`, if it's empty and its next guest is due.

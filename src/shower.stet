@@ -66,7 +66,8 @@ pub type Shower {
   // The drops that entered the pipe in the last tick.
   flow: Size = 0,
   // How many more portions have to land, up to the first that was all mixed after the last turn.
-  pub readonly portions_until_turn: Size = 0,
+  // The ◆ rides with that one.
+  pub readonly portions_until_all_new: Size = 0,
 }
 
 pub fn Shower.new(pipe_length: Size) -> Shower {
@@ -75,13 +76,13 @@ pub fn Shower.new(pipe_length: Size) -> Shower {
   Shower { valves: first_valves, pipe: Pipe.new(pipe_length, standing_temperature) }
 }
 
-// If a valve has moved since `before`, the mark is with the first portion that's all new. So the
+// If a valve has moved since `before`, the ◆ is with the first portion that's all new. So the
 // drops ahead of it are all the old water, including any in the cup, and less than a portion more.
-pub spec fn Shower.has_marked_turn(self, before: Shower) -> Bool {
+pub spec fn Shower.has_placed_diamond(self, before: Shower) -> Bool {
   old_drops = before.pipe.portions.size * drops_per_portion + before.pipe.cup.drops
-  drops_ahead = (@portions_until_turn - 1) * drops_per_portion
+  drops_ahead = (@portions_until_all_new - 1) * drops_per_portion
   if @valves == before.valves {
-    @portions_until_turn == before.portions_until_turn
+    @portions_until_all_new == before.portions_until_all_new
   } else {
     old_drops <= drops_ahead < old_drops + drops_per_portion
   }
@@ -92,7 +93,7 @@ pub fn Shower.turn(edit self, valve: Valve, notches: i8) {
   // A turn does nothing to the water that's already on its way, or to the bather.
   claim @pipe == old @pipe and @visit == old @visit
   claim @valves.has_turned(old @valves, valve, notches)
-  claim @has_marked_turn(old self)
+  claim @has_placed_diamond(old self)
 
   edit notch = match valve {
     :hot => @valves.hot
@@ -105,7 +106,7 @@ pub fn Shower.turn(edit self, valve: Valve, notches: i8) {
 
   // Any old mixture in the cup makes the next portion a blend, and only the one after is all new.
   blends = if @pipe.cup.drops > 0 { 1 } else { 0 }
-  @portions_until_turn = @pipe.portions.size + blends + 1
+  @portions_until_all_new = @pipe.portions.size + blends + 1
 }
 
 // The valves as the mains see them. An empty stall's tap is off, so it draws nothing.
@@ -151,8 +152,8 @@ pub fn Shower.run(edit self, hot: Water, cold: Water, now: Size) {
   // **All of it.** The pipe takes the two amounts, mixed.
   claim @pipe.has_taken(old @pipe, blend(hot, cold), now)
 
-  // The last turn's mark keeps pace with the water, and the delay goes by this tick's flow.
-  claim @portions_until_turn == max(old @portions_until_turn - pushed, 0)
+  // The last turn's ◆ keeps pace with the water, and the delay goes by this tick's flow.
+  claim @portions_until_all_new == max(old @portions_until_all_new - pushed, 0)
   claim if hot.drops + cold.drops > 0 {
     @delay() is some(ticks) and ticks == waiting.size * drops_per_portion / (hot.drops + cold.drops)
   }
@@ -175,7 +176,7 @@ pub fn Shower.run(edit self, hot: Water, cold: Water, now: Size) {
   mixture = blend(hot, cold)
   @flow = mixture.drops
   landed = @pipe.pour(mixture, now)
-  @portions_until_turn = max(@portions_until_turn - landed.size, 0)
+  @portions_until_all_new = max(@portions_until_all_new - landed.size, 0)
 
   edit visit = @visit else return
   var bather = visit.bather

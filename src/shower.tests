@@ -57,11 +57,11 @@ test "the last turn is tracked until the bather feels all of it" {
   shower.turn(:hot, 1)
   for _ in 2..60 {
     send(edit shower, 500, 60_00)
-    expect (shower.portions_until_turn == 0)
+    expect (shower.portions_until_all_new == 0)
       == (shower.samples().last()?.felt?.temperature == 60_00)
   }
 
-  expect shower.portions_until_turn == 0
+  expect shower.portions_until_all_new == 0
 }
 
 test "pushing a valve against its stop isn't a turn" {
@@ -69,7 +69,7 @@ test "pushing a valve against its stop isn't a turn" {
   shower.turn(:hot, 12)
   send(edit shower, 3000, 60_00)
   shower.turn(:hot, 1)
-  expect shower.portions_until_turn == 0
+  expect shower.portions_until_all_new == 0
 }
 
 // 300 drops a tick is three portions a second.

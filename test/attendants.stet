@@ -36,7 +36,7 @@ fn Attendant.nudge(self, edit shift: Shift, at: ShowerIndex, is_warmer: Bool) {
 
 fn Attendant.tend(self, edit shift: Shift, at: ShowerIndex) {
   visit = shift.showers[at].visit else return
-  if @waits and shift.showers[at].portions_until_turn > 0 { return }
+  if @waits and shift.showers[at].portions_until_all_new > 0 { return }
 
   warmth = warmth_wanted(visit.bather.reaction())
   for _ in 0..(if @waits { warmth } else { warmth.sign() }).abs() {

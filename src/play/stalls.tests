@@ -91,9 +91,9 @@ fn expect_true_stalls(edit game: Game) {
     pipe = stall.pipe()
     expect pipe.size == shower.pipe.portions.size
     for along, portion in shower.pipe.portions {
-      is_marked = along + 1 == shower.portions_until_turn
-      expect (pipe[along].text == "◆") == is_marked
-      if not is_marked {
+      has_diamond = along + 1 == shower.portions_until_all_new
+      expect (pipe[along].text == "◆") == has_diamond
+      if not has_diamond {
         expect pipe[along].style.color == paint.water_color(portion.temperature)
       }
     }
