@@ -26,7 +26,8 @@ pub fn Record.valves_at(self, tick: Int) -> Valves? { @visit.samples.get(@offset
 
 // When the last drop of a portion that they felt left the valves, unless that was before the visit.
 pub fn Record.sending_offset(self, portion: Portion) -> Size? {
-  Size.of(@offset_of(portion.sent_at))
+  offset = @offset_of(portion.sent_at)
+  if offset >= 0 { offset } else { none }
 }
 
 pub type Shift {
