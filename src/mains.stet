@@ -81,7 +81,9 @@ pub spec fn cold_shares(valves: [Notch]) -> [Water] {
 
 // Returns the cold water that passes through each valve in a tick. It never runs out.
 pub fn draw_cold(valves: [Notch]) -> List<Water> {
+  // The whole result is claimed below, but only this short claim spares a caller's indexes a guard.
   claim result.size == valves.size
+
   claim every flow in result { flow.drops <= cold_supply }
   claim result == cold_shares(valves)
   claim result.sum(flow => flow.drops) <= cold_supply
@@ -118,13 +120,14 @@ pub spec fn Boiler.hot_shares(self, valves: [Notch]) -> [Water] {
 
 // Returns the hot water that passes through each valve in a tick.
 pub fn Boiler.draw(edit self, valves: [Notch]) -> List<Water> {
+  // The whole result is claimed below, but only this short claim spares a caller's indexes a guard.
   claim result.size == valves.size
+
   claim every flow in result { flow.drops <= hot_supply }
   claim result == (old self).hot_shares(valves)
   claim result.sum(flow => flow.drops) <= hot_supply
 
   // **Only drains.** The boiler loses just what the showers get.
-  claim @drops <= old @drops
   claim @drops + result.sum(flow => flow.drops) == old @drops
 
   temperature = @temperature()

@@ -96,8 +96,10 @@ pub fn Shift.turn(edit self, shower: ShowerIndex, valve: Valve, notches: i8) {
 }
 
 pub fn Shift.tick(edit self) {
-  claim @boiler.drops <= old @boiler.drops
+  // **Only what has reached them.** The claim on visits below is exact, but it goes by the bather's
+  // own code and the mains' shares. This one leans on neither.
   claim every at in 0..shower_count { feels_only_what_arrived((old @showers)[at], @showers[at]) }
+
   claim @now == old @now + 1
   claim every at in 0..shower_count { @showers[at].valves == (old @showers)[at].valves }
   claim every at in 0..shower_count { diamond_keeps_pace((old @showers)[at], @showers[at]) }
@@ -187,8 +189,6 @@ fn Shift.run_water(edit self) {
   spec hot_due = (old @boiler).hot_shares((old @showers).map(shower => shower.open_valves().hot))
   spec cold_due = mains.cold_shares((old @showers).map(shower => shower.open_valves().cold))
 
-  claim @boiler.drops <= old @boiler.drops
-  claim every at in 0..shower_count { feels_only_what_arrived((old @showers)[at], @showers[at]) }
   claim @has_shared_water(old self, hot_due, cold_due)
   claim every at in 0..shower_count {
     shower = (old @showers)[at]
