@@ -130,34 +130,6 @@ test "every guest is announced for just the ten seconds before they arrive, and 
   }
 }
 
-// The words with digits in them, apart from times, money, percentages, notches and the keys.
-fn bare_figures(screen: Str) -> List<Text> {
-  var spaced = ""
-  for char in screen.chars {
-    spaced.push_char(if char is '!'..='~' { char } else { ' ' })
-  }
-
-  spaced.words()
-    .filter(word => {
-      is_known = word[0] is '$' | 'H' | 'C' or word.bytes.last() is some('s' | '%') or word == "1-5"
-      word.bytes.any(byte => byte.is_digit()) and not is_known
-    })
-    .map(word => "{word}")
-}
-
-test "no temperature is shown as a number during a shift" (number: ShiftNumber, turns: List<Turn>) {
-  var shift = Shift.new(roster.bookings(number))
-  for turn in turns { apply(edit shift, turn) }
-  while not shift.is_over() {
-    screen = shift.screen()
-    expect not screen.contains("°")
-
-    // What's left is the count of guests to come, and the showers' numbers.
-    expect bare_figures(screen) == ["{shift.bookings.size}", "1", "2", "3", "4", "5"]
-    run_to(edit shift, shift.now + 47)
-  }
-}
-
 // A bar or a shade would be as good a thermometer as a number.
 test "only the water's color and the bather's reaction tell two temperatures apart" {
   var looks = Map<Text, List<List<tui.Run>>>()

@@ -18,13 +18,6 @@ fn next_sent(take shift: Shift) -> Int {
   sample.sent else panic("no water is flowing")
 }
 
-test "the title doesn't say that every tap cools the others, since a cold one warms them" {
-  var opened = neighbors()
-  opened.turn(1, Valve.cold, 6)
-  expect next_sent(opened) > next_sent(neighbors())
-  expect not title().contains("Every tap that opens slows and cools the others")
-}
-
 test "the title says what each valve does to the other showers, wherever the valves stand" {
   (valve, hot, cold) = (each(Valve.all), each(-4..=7), each(-6..=5))
   var before = neighbors()
@@ -38,6 +31,9 @@ test "the title says what each valve does to the other showers, wherever the val
   expect title()
     .lower_ascii()
     .contains("more {valve.name} here {if change > 0 { "warms" } else { "cools" }} them")
+
+  // It says nothing else of either, which could contradict that.
+  expect title().count("warms") == 1 and title().count("cools") == 1
 }
 
 test "a blank line comes between the advice and the keys" {

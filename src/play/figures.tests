@@ -1,4 +1,5 @@
 // Every number that's shown during a shift is accounted for, so none of them is a temperature.
+import /src/paint
 import /src/roster
 import /src/shift { Shift }
 import /src/testing/driver { Game }
@@ -51,8 +52,10 @@ fn expect_true_figures(edit game: Game) {
   expect not frame.text().contains("°")
   expect figures(lines[0])
     == [shift.boiler.percent_full(), shift.bookings.size, shift.tips() / 100, shift.tips() % 100]
+  expect lines[0].contains("% ") and lines[0].trim_end().ends_with(paint.dollars(shift.tips()))
   expect lines[0].count("█") == (shift.boiler.percent_full() + 3) / 4
   expect figures(lines[23]) == if game.app.screen is :working { [1, 5] } else { List<Int>() }
+  expect lines[23].contains(" 1-5 ") == (game.app.screen is :working)
 
   for at, stall in read_back.stalls(frame) {
     expect figures(stall.text()) == stall_figures(shift, at)
