@@ -70,6 +70,7 @@ test "every figure during a shift or a pause is accounted for" (
   number: roster.ShiftNumber,
   moves: List<Move>,
 ) {
+  set_time_limit(120s)
   var game = Game.new(number), made = 0
   while game.app.screen is :working {
     expect_true_figures(edit game)

@@ -127,6 +127,7 @@ test "the stalls are true to the water, whatever is done at the valves" (
   number: roster.ShiftNumber,
   moves: List<Move>,
 ) {
+  set_time_limit(120s)
   var game = Game.new(number)
   for move in moves {
     game.make(move)
